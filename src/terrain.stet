@@ -1,0 +1,79 @@
+// The terrain profile: reading it, and telling ground from air.
+import ./geometry { Point, Ray, X, centimetres, max_x }
+
+// In centimetres. This covers the earth, and refuses the -32768 that marks a gap in elevation data.
+pub type Height = Int where -1_000_000 <= it <= 1_000_000
+pub type Spacing = Int where 1 <= it <= 1_000_000  // metres
+
+const max_samples = max_x + 1
+
+pub type Heights = List<Height> where 2 <= it.size <= max_samples
+
+pub type ProfileError = not_a_height(line: Int) | out_of_range(line: Int) | too_short | too_long
+
+pub fn ProfileError.message(self) -> Text {
+  match self {
+    :not_a_height(line) => "line {line}: expected one height in metres"
+    :out_of_range(line) => "line {line}: a height must be from -10000 to 10000 metres"
+    :too_short => "a profile needs at least two heights"
+    :too_long => "a profile can have at most {max_samples.with_commas()} heights"
+  }
+}
+
+// Reads one height in metres from each line. Blank lines, and whatever follows a #, are skipped.
+pub fn parse(text: Str) -> Heights {
+  var heights = List<Height>()
+  for index, line in text.trim_prefix("\u{feff}").lines() {
+    word = line.cut('#').0.trim()
+    if word.is_empty() { continue }
+    number = word.to_float() else fail ProfileError.not_a_height(index + 1)
+    height = centimetres(number) else fail ProfileError.out_of_range(index + 1)
+    heights.push(Height.of(height) else fail ProfileError.out_of_range(index + 1))
+    if heights.size > max_samples { fail ProfileError.too_long }
+  }
+
+  if heights.size < 2 { fail ProfileError.too_short }
+  heights
+}
+
+// The ground runs straight from each sample to the next.
+pub type Profile {
+  pub readonly heights: Heights,
+  pub readonly spacing: Spacing,
+  pub readonly stride: Stride,
+}
+  claim (@heights.size - 1) * @stride <= max_x
+
+type Stride = Int where 1 <= it <= max_x  // ticks from one sample to the next
+
+pub fn Profile.new(take heights: Heights, spacing: Spacing) -> Profile {
+  stride = max_x / (heights.size - 1)
+  Profile { heights, spacing, stride }
+}
+
+pub fn Profile.sample(self, index: Int) -> Point {
+  Point { x: index * @stride, y: @heights[index] }
+}
+
+pub fn Profile.last_x(self) -> X { (@heights.size - 1) * @stride }
+pub fn Profile.length_in_metres(self) -> Int { (@heights.size - 1) * @spacing }
+pub fn Profile.metres(self, ticks: Int) -> F64 { F64(ticks) * F64(@spacing) / F64(@stride) }
+
+// The piece of ground that's under x.
+pub fn Profile.slope_at(self, x: X) -> Ray {
+  index = min(x / @stride, @heights.size - 2)
+  Ray { from: @sample(index), to: @sample(index + 1) }
+}
+
+// A point that's exactly on the ground isn't below it.
+pub fn Profile.is_below_ground(self, point: Point) -> Bool {
+  // Between any two samples, the ground's height is their average, weighted by nearness.
+  claim every i in 0..@heights.size - 1 {
+    past = point.x - i * @stride
+    if 0 <= past <= @stride {
+      result == (point.y * @stride < @heights[i] * (@stride - past) + @heights[i + 1] * past)
+    }
+  }
+
+  @slope_at(point.x).rise(point) < 0
+}
