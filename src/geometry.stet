@@ -12,6 +12,9 @@ pub data Point { x: X, y: Y }
 // A straight path, which leads away from the transmitter.
 pub data Ray { from: Point, to: Point }
 
+// Whether the point lies strictly between the ray's two ends, at any height.
+pub fn Ray.spans(self, point: Point) -> Bool { @from.x < point.x < @to.x }
+
 // How far the point is above the ray, times the ray's span in ticks. It's negative below the ray.
 pub fn Ray.rise(self, point: Point) -> Int {
   (point.y - @from.y) * (@to.x - @from.x) - (@to.y - @from.y) * (point.x - @from.x)
