@@ -1,0 +1,74 @@
+// Deygout's method, and the field strength that it leaves at a point.
+import ./fresnel
+import ./geometry { Point, Ray, metres }
+import ./knife_edge
+import ./ridges { Ridges }
+import ./terrain { Profile }
+
+pub type Depth = Int where 0 <= it <= 100
+pub type Mast = Int where 0 <= it <= 1_000_000  // centimetres above the ground
+
+// The radio spectrum, from 3 kHz to 3 THz.
+pub type Megahertz = F64 where 0.003 <= it <= 3_000_000.0, "must be from 0.003 to 3000000"
+
+// A transmitter that stands on a profile's first sample.
+pub type Site {
+  pub readonly profile: Profile,
+  pub readonly antenna: Point,
+  pub readonly frequency: Megahertz,
+  pub readonly depth: Depth,
+  ridges: Ridges,
+}
+
+pub fn Site.new(take profile: Profile, mast: Mast, frequency: Megahertz, depth: Depth) -> Site {
+  antenna = Point { x: 0, y: profile.heights[0] + mast }
+  ridges = Ridges(profile)
+  Site { profile, antenna, frequency, depth, ridges }
+}
+
+fn Site.wavelength(self) -> F64 { 299.792458 / @frequency }
+
+data Edge {
+  point: Point,
+  level: Int,  // 1 for the whole path's main edge, 2 for those on either side of it, and so on
+  loss: Int,   // hundredths of a decibel
+}
+
+// The edges of a path, in order from the transmitter. The path's main edge is at the given level.
+fn Site.edges(self, ray: Ray, level: Int) -> List<Edge> {
+  if level > @depth { return [] }
+  point = @ridges.main_edge(ray) else return []
+  loss = knife_edge.loss(fresnel.parameter(ray, point, @profile.metres(1), @wavelength()))
+
+  // The path is clear. Bending it down to this edge would make obstacles of the ground beside it.
+  if loss == 0 { return [] }
+
+  before = @edges(Ray { from: ray.from, to: point }, level + 1)
+  after = @edges(Ray { from: point, to: ray.to }, level + 1)
+  before + [Edge { point, level, loss }] + after
+}
+
+// In hundredths of a decibel.
+fn Site.diffraction_loss(self, receiver: Point) -> Int {
+  proved require not @profile.is_below_ground(receiver)
+
+  @edges(Ray { from: @antenna, to: receiver }, 1).sum(edge => edge.loss)
+}
+
+pub type Reading = ground | air(loss: Int)
+
+pub fn Site.reading(self, point: Point) -> Reading {
+  claim (result is :ground) == @profile.is_below_ground(point)
+
+  if @profile.is_below_ground(point) { :ground } else { :air(@diffraction_loss(point)) }
+}
+
+// In dBµV/m, this many metres from an antenna that radiates one watt evenly in all directions.
+pub fn free_space_field(distance: F64) -> F64 { 20.0 * (F64(30).sqrt() * 1e6 / distance).log10() }
+
+// In dBµV/m, at a point that has this loss. The free-space formula doesn't hold within a wavelength
+// of the antenna, where it would grow without limit.
+pub fn Site.field_strength(self, point: Point, loss: Int) -> F64 {
+  distance = @profile.metres(point.x - @antenna.x).hypot(metres(point.y - @antenna.y))
+  free_space_field(max(distance, @wavelength())) - F64(loss) / 100.0
+}

@@ -1,0 +1,99 @@
+import random
+import ./terrain { Height }
+
+// Three ridges on a 10 km plain, with a wavelength of one metre.
+fn three_ridges(depth: Depth) -> Site {
+  heights: List<Height> = [0, 0, 8000, 0, 0, 15_000, 0, 0, 9000, 0, 0]
+  Site(Profile(heights, 1000), 1000, 299.792458, depth)
+}
+
+const far_end = Point { x: 1_000_000, y: 1000 }
+
+fn edges_to(site: Site, receiver: Point) -> List<(Int, Int, Int)> {
+  site.edges(Ray { from: site.antenna, to: receiver }, 1)
+    .map(edge => (Int(edge.point.x), edge.level, edge.loss))
+}
+
+// By hand, the main edge has h = 140 m and v = 3.960. Seen from it, the first ridge has h = 14 m
+// and v = 0.572, and the last has h = 24 m and v = 0.980.
+test "three ridges, worked by hand" {
+  expect edges_to(three_ridges(2), far_end)
+    == [(200_000, 2, 1086), (500_000, 1, 2479), (800_000, 2, 1379)]
+  expect three_ridges(2).reading(far_end) == :air(1086 + 2479 + 1379)
+}
+
+test "the depth decides how many edges count" {
+  expect three_ridges(0).reading(far_end) == :air(0)
+  expect three_ridges(1).reading(far_end) == :air(2479)
+  expect three_ridges(100).reading(far_end) == three_ridges(2).reading(far_end)
+}
+
+test "on a dome, every branch goes exactly as deep as it may" {
+  depth = each(0..=5)
+  dome = List.filled_by(257, i => Height(i * (256 - i) * 10))
+  edges = edges_to(Site(Profile(dome, 30), 0, 900.0, depth), Point { x: 256 * 3906, y: 0 })
+  expect edges.size == (1 << depth) - 1
+}
+
+test "a clear path has no loss, and a point in a ridge has no reading" {
+  expect three_ridges(2).reading(Point { x: 1_000_000, y: 200_000 }) == :air(0)
+  expect three_ridges(2).reading(Point { x: 500_000, y: 14_999 }) == :ground
+  expect three_ridges(2).reading(Point { x: 500_000, y: 15_000 }) is :air(_)
+}
+
+test "one watt gives 74.77 dBµV/m at a kilometre, less the loss" {
+  site = three_ridges(2)
+  expect site.field_strength(Point { x: 100_000, y: 1000 }, 0).is_near(74.7712, 0.0001)
+  expect site.field_strength(Point { x: 60_000, y: 81_000 }, 1250).is_near(62.2712, 0.0001)
+  expect site.field_strength(site.antenna, 0).is_near(134.7712, 0.0001)
+}
+
+// The method as a textbook gives it, in metres and decibels. Points are (distance, height).
+fn model_loss(
+  ground: [(F64, F64)],
+  from: (F64, F64),
+  to: (F64, F64),
+  wavelength: F64,
+  depth: Int,
+) -> F64 {
+  var v = -F64.infinity(), edge = from
+  for (x, y) in ground {
+    (d1, d2) = (x - from.0, to.0 - x)
+    if d1 < 1e-7 or d2 < 1e-7 { continue }
+    h = y - (from.1 * d2 + to.1 * d1) / (d1 + d2)
+    here = h * (2.0 / wavelength * (1.0 / d1 + 1.0 / d2)).sqrt()
+    if here > v + 1e-10 { (v, edge) = (here, (x, y)) }
+  }
+
+  if depth == 0 or v <= -0.78 { return 0.0 }
+  loss = (100.0 * (6.9 + 20.0 * ((v - 0.1).hypot(1.0) + v - 0.1).log10())).round() / 100.0
+  if loss == 0.0 { return 0.0 }
+  loss
+    + model_loss(ground, from, edge, wavelength, depth - 1)
+    + model_loss(ground, edge, to, wavelength, depth - 1)
+}
+
+test "the loss matches the textbook's method, over rough hills" {
+  var rng = random.new(each(0..40))
+  var height = 0, slope = 0
+  var heights = List<Height>()
+  for _ in 0..2 + rng.below(400) {
+    slope = slope * 9 / 10 + rng.below(201) - 100
+    height += slope
+    heights.push(height)
+  }
+
+  spacing = 1 + rng.below(90)
+  (mast, frequency, depth) = (rng.below(5000), F64(30 + rng.below(6000)), rng.below(5))
+  site = Site(Profile(heights, spacing), mast, frequency, depth)
+  ground = List.filled_by(heights.size, i => (F64(i * spacing), F64(heights[i]) / 100.0))
+  antenna = (0.0, F64(heights[0] + mast) / 100.0)
+  for _ in 0..100 {
+    x = rng.below(site.profile.last_x() + 1)
+    y = heights[x / site.profile.stride] - 500 + rng.below(8000)
+    :air(loss) = site.reading(Point { x, y }) else continue
+    receiver = (F64(x * spacing) / F64(site.profile.stride), F64(y) / 100.0)
+    expected = model_loss(ground, antenna, receiver, 299.792458 / frequency, depth)
+    expect (F64(loss) / 100.0 - expected).abs() < 1e-6
+  }
+}
