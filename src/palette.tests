@@ -1,0 +1,26 @@
+import ./canvas { Pixel }
+
+fn is_green(color: Rgb) -> Bool {
+  pixel = Pixel.of(color)
+  pixel.green > pixel.red and pixel.green > pixel.blue
+}
+
+fn luminance(color: Rgb) -> F32 { 0.2126 * color.r + 0.7152 * color.g + 0.0722 * color.b }
+
+test "a stronger field is lighter, and no field is green" {
+  for i in 0..1000 {
+    (weaker, stronger) = (field(F32(i) / 1000), field(F32(i + 1) / 1000))
+    expect luminance(weaker) < luminance(stronger)
+    expect not is_green(weaker) and not is_green(stronger)
+  }
+}
+
+test "a field beyond the scale has the color of its end" {
+  expect field(-3) == field(0)
+  expect field(40) == field(1)
+}
+
+test "terrain is green at every depth" {
+  for i in 0..10_000 { expect is_green(terrain(F32(i) / 10)) }
+  expect is_green(terrain(1e9))
+}
