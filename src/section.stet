@@ -1,0 +1,63 @@
+// The vertical cross-section: which point each pixel stands for, and what color it has.
+import shading { Rgb }
+import ./canvas { Side }
+import ./deygout { Site, free_space_field }
+import ./geometry { Point, Y }
+import ./palette
+
+// The heights at the section's lower and upper borders.
+pub data View { bottom: Y, top: Y } where bottom < top
+
+// Shows all of the ground and the antenna with some room around them, unless a top is given.
+// Returns none if that top isn't above the lowest ground.
+pub fn View.of(site: Site, top: Y?) -> View? {
+  var lowest = site.antenna.y, highest = site.antenna.y
+  for height in site.profile.heights {
+    (lowest, highest) = (min(lowest, height), max(highest, height))
+  }
+
+  relief = max(highest - lowest, 3000)  // Level ground still needs some sky.
+  chosen_top = top else highest + relief / 3
+  if chosen_top <= lowest { return none }
+  View { bottom: lowest - (chosen_top - lowest) / 12 - 1, top: chosen_top }
+}
+
+// The field strengths at the ends of the color ramp, in dBµV/m.
+pub data Scale { weakest: Int, strongest: Int }
+
+// The scale depends only on the profile's length, so that pictures for different masts and
+// frequencies can be compared. It ends about 30 dB above the free-space field at the far end.
+pub fn Scale.of(site: Site) -> Scale {
+  far_field = free_space_field(F64(site.profile.length_in_metres()))
+  tens = (far_field / 10.0).round().to_int() else panic("a profile's length is finite and positive")
+  Scale { weakest: 10 * tens - 70, strongest: 10 * tens + 30 }
+}
+
+pub fn Scale.color(self, field: F64) -> Rgb {
+  palette.field(F32((field - F64(@weakest)) / F64(@strongest - @weakest)))
+}
+
+pub data Section { site: Site, view: View, scale: Scale, columns: Side, rows: Side }
+
+// The middle of a pixel, to the nearest tick and centimetre.
+fn Section.point(self, column: Int, row: Int) -> Point {
+  Point {
+    x: ((2 * column + 1) * @site.profile.last_x() + @columns) / (2 * @columns),
+    y: @view.top - ((2 * row + 1) * (@view.top - @view.bottom) + @rows) / (2 * @rows),
+  }
+}
+
+// How many pixels the point is under the surface.
+fn Section.burial(self, point: Point) -> F32 {
+  slope = @site.profile.slope_at(point.x)
+  centimetres = F64(-slope.rise(point)) / F64(slope.to.x - slope.from.x)
+  F32(centimetres * F64(@rows) / F64(@view.top - @view.bottom))
+}
+
+pub fn Section.color(self, column: Int, row: Int) -> Rgb {
+  point = @point(column, row)
+  match @site.reading(point) {
+    :ground => palette.terrain(@burial(point))
+    :air(loss) => @scale.color(@site.field_strength(point, loss))
+  }
+}

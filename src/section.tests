@@ -1,0 +1,42 @@
+import ./canvas { Pixel }
+import ./deygout { Mast }
+import ./terrain { Heights, Profile }
+
+fn site_of(heights: Heights, mast: Mast) -> Site { Site(Profile(heights, 1000), mast, 900.0, 2) }
+
+test "the view holds all the ground and the antenna" (heights: Heights, mast: Mast) {
+  site = site_of(heights, mast)
+  view = View.of(site, none) else panic("there's always a view")
+  expect heights.all(height => view.bottom < height < view.top)
+  expect site.antenna.y < view.top
+}
+
+test "the tallest view fits" {
+  expect View.of(site_of([1_000_000, -1_000_000], 1_000_000), none)?.top == 3_000_000
+}
+
+test "a chosen top has to show some air" {
+  site = site_of([5000, 1000, 9000], 0)
+  expect View.of(site, 1000) is none
+  expect View.of(site, 2200) == View { bottom: 899, top: 2200 }
+}
+
+test "the scale is in round numbers" {
+  expect Scale.of(site_of([0, 0], 0)) == Scale { weakest: 0, strongest: 100 }
+}
+
+test "a pixel is green just when its middle is below the ground" (heights: Heights, mast: Mast) {
+  site = site_of(heights, mast)
+  view = View.of(site, none) else panic("there's always a view")
+  section = Section { site, view, scale: Scale.of(site), columns: 16, rows: 9 }
+  for column in 0..16 {
+    for row in 0..9 {
+      point = section.point(column, row)
+      expect F64(point.x).is_near((F64(column) + 0.5) / 16.0 * F64(site.profile.last_x()), 0.501)
+      expect F64(view.top - point.y)
+        .is_near((F64(row) + 0.5) / 9.0 * F64(view.top - view.bottom), 0.501)
+      pixel = Pixel.of(section.color(column, row))
+      expect (pixel.green > max(pixel.red, pixel.blue)) == site.profile.is_below_ground(point)
+    }
+  }
+}
