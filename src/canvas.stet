@@ -26,6 +26,13 @@ pub fn Canvas.get(self, column: Int, row: Int) -> Pixel {
   @pixels[row * @width + column]
 }
 
+// Paints the part of a rectangle that's on the canvas.
+pub fn Canvas.fill(edit self, left: Int, top: Int, width: Int, height: Int, pixel: Pixel) {
+  for row in max(top, 0)..min(top + height, @height) {
+    for column in max(left, 0)..min(left + width, @width) { @pixels[row * @width + column] = pixel }
+  }
+}
+
 pub fn Canvas.to_ppm(self) -> List<u8> {
   var file = "P6\n{@width} {@height}\n255\n".into_bytes()
   file.reserve(3 * @pixels.size)

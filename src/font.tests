@@ -1,0 +1,22 @@
+import shading { black, white }
+
+test "text is drawn dot by dot" {
+  var canvas = Canvas(width("-4") * 2, height * 2, (_, _) => black)
+  draw(edit canvas, "-4", 0, 0, 2, Pixel.of(white))
+  rows = List.filled_by(7, row => {
+    List
+      .filled_by(11, column => canvas.get(2 * column + 1, 2 * row + 1))
+      .map(pixel => if pixel.red > 0 { "#" } else { "." })
+      .join("")
+  })
+
+  expect rows == [
+    ".........#.",
+    "........##.",
+    ".......#.#.",
+    ".###..#..#.",
+    "......#####",
+    ".........#.",
+    ".........#.",
+  ]
+}
