@@ -3,9 +3,10 @@ import cli
 import io
 import system
 import ./canvas { Canvas, Side }
+import ./chart
 import ./deygout { Depth, Megahertz, Site }
 import ./geometry { centimetres }
-import ./section { Scale, Section, View }
+import ./section { View }
 import ./terrain { Profile, Spacing }
 
 type MastMetres = F64 where 0.0 <= it <= 10_000.0, "must be from 0 to 10000"
@@ -64,15 +65,7 @@ fn draw(options: Options, take profile: Profile) -> Canvas {
   site = Site(profile, option_in_centimetres(options.tx_height), options.frequency, options.depth)
   view = View.of(site, options.top.map(top => geometry.Y(option_in_centimetres(top))))
     else fail Failure.refused("--top must be above the lowest ground")
-  section = Section {
-    site,
-    view,
-    scale: Scale.of(site),
-    columns: options.width,
-    rows: options.height,
-  }
-
-  Canvas(options.width, options.height, (column, row) => section.color(column, row))
+  chart.draw(site, view, options.width, options.height)
 }
 
 fn run(options: Options) {
