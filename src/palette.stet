@@ -1,5 +1,5 @@
 // The colors of the cross-section. Only terrain is green, so it can't be mistaken for a field.
-import shading { Rgb, exp, saturate, smoothstep, srgb }
+import shading { Rgb, exp, saturate, smoothstep, sqrt, srgb }
 
 // From the weakest field to the strongest. Each is lighter than the last, so it prints in gray too.
 const ramp = [
@@ -25,8 +25,9 @@ const bedrock = srgb(0x0e1d17)
 const turf = srgb(0x3c6b46)
 const rim = srgb(0xa5d894)
 
-// Ground that's this many pixels under the surface. It has a bright rim, so that its outline shows
-// against the darkest shadow.
-pub fn terrain(depth: F32) -> Rgb {
-  bedrock.mix(turf, exp(-depth / 36)).mix(rim, smoothstep(2.5, 0.5, depth))
+// Ground that's `depth` pixels under a surface with this slope. It has a bright rim of even width,
+// so that its outline shows against the darkest shadow.
+pub fn terrain(depth: F32, slope: F32) -> Rgb {
+  distance = depth / sqrt(1 + slope * slope)
+  bedrock.mix(turf, exp(-depth / 48)).mix(rim, smoothstep(2.2, 0.4, distance))
 }

@@ -21,6 +21,11 @@ test "a field beyond the scale has the color of its end" {
 }
 
 test "terrain is green at every depth" {
-  for i in 0..10_000 { expect is_green(terrain(F32(i) / 10)) }
-  expect is_green(terrain(1e9))
+  slope = F32(each(0, -3, 1_000_000))
+  for i in 0..10_000 { expect is_green(terrain(F32(i) / 10, slope)) }
+  expect is_green(terrain(1e9, slope))
+}
+
+test "the rim reaches further down under a steep slope" {
+  expect luminance(terrain(4, 5)) > 2 * luminance(terrain(4, 0))
 }

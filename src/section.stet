@@ -54,10 +54,16 @@ fn Section.burial(self, point: Point) -> F32 {
   F32(centimetres * F64(@rows) / F64(@view.top - @view.bottom))
 }
 
+// How many rows the ground climbs in a column.
+fn Section.steepness(self, column: Int) -> F32 {
+  (before, after) = (@point(max(column - 1, 0), 0), @point(min(column + 1, @columns - 1), 0))
+  (@burial(after) - @burial(before)) / 2
+}
+
 pub fn Section.color(self, column: Int, row: Int) -> Rgb {
   point = @point(column, row)
   match @site.reading(point) {
-    :ground => palette.terrain(@burial(point))
+    :ground => palette.terrain(@burial(point), @steepness(column))
     :air(loss) => @scale.color(@site.field_strength(point, loss))
   }
 }
