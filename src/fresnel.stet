@@ -31,6 +31,14 @@ pub fn Blockage.exceeds(self, other: Blockage) -> Bool {
   i128(@rise) * @rise.abs() * other.spread > i128(other.rise) * other.rise.abs() * @spread
 }
 
+// A blockage that no point exceeds, if it's on or under the level line from `near` to `far`.
+pub fn ceiling(ray: Ray, near: Point, far: Point) -> Blockage {
+  (a, b) = (blockage(ray, near), blockage(ray, far))
+  rise = max(a.rise, b.rise)
+  if rise >= 0 { return Blockage { rise, spread: min(a.spread, b.spread) } }
+  Blockage { rise, spread: (far.x - ray.from.x) * (ray.to.x - near.x) }
+}
+
 // The point's Fresnel parameter. Both the tick and the wavelength are in metres.
 pub fn parameter(ray: Ray, point: Point, tick: F64, wavelength: F64) -> F64 {
   Blockage { rise, spread } = blockage(ray, point)

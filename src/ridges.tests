@@ -1,6 +1,8 @@
+import random
+
 // Samples that are 100 ticks apart, starting at 0.
 fn ridges_of(heights: [Int]) -> Ridges {
-  Ridges { samples: List.filled_by(heights.size, i => Point { x: i * 100, y: heights[i] }) }
+  Ridges.of(List.filled_by(heights.size, i => Point { x: i * 100, y: heights[i] }))
 }
 
 fn level_ray(from: Int, to: Int) -> Ray {
@@ -27,4 +29,36 @@ test "a tie goes to the sample nearest the transmitter" {
   height = each(-50, 0, 50)
   ridges = ridges_of([0, height, -900, height, 0])
   expect ridges.main_edge(level_ray(0, 400)) == Point { x: 100, y: height }
+}
+
+fn try_every_sample(samples: [Point], ray: Ray) -> Point? {
+  var best: Point? = none
+  for sample in samples {
+    if not ray.spans(sample) { continue }
+    if best is some(edge) and not blockage(ray, sample).exceeds(blockage(ray, edge)) { continue }
+    best = sample
+  }
+
+  best
+}
+
+// Ground that's level or nearly so has many ties.
+test "the tree gives the same answer as trying every sample" {
+  var rng = random.new(each(0..10))
+  roughness = each(0, 1, 50, 2000)
+  var height = 0
+  var heights = List<Int>()
+  for _ in 0..1 + rng.below(700) {
+    height += rng.below(2 * roughness + 1) - roughness
+    heights.push(height)
+  }
+
+  ridges = ridges_of(heights)
+  for _ in 0..200 {
+    (a, b) = (rng.below(heights.size), rng.below(heights.size))
+    from = Point { x: a * 100, y: heights[a] + rng.below(3) * roughness }
+    to = Point { x: b * 100 + rng.below(2) * 37, y: heights[b] + rng.below(30) * roughness }
+    ray = Ray { from, to }
+    expect ridges.main_edge(ray) == try_every_sample(ridges.samples, ray)
+  }
 }

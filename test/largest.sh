@@ -1,0 +1,14 @@
+#!/bin/sh
+# Draws the longest profile that's allowed. Trying every sample for every pixel would take minutes.
+set -eu
+
+awk 'BEGIN { for (i = 0; i <= 1000000; i++) printf "%.2f\n", 900 * sin(i / 60000) + 40 * sin(i / 2300) }' > long
+timeout 60 "$PROGRAM" long -t 100 -f 450 -o long.ppm
+[ "$(wc -c < long.ppm)" -eq $((16 + 1200 * 600 * 3)) ]
+
+# Every number at its limit.
+printf '10000\n-10000\n10000\n-10000\n10000\n' > steep
+"$PROGRAM" steep -t 10000 -f 3000000 -s 1 -d 100 --top 30000 --width 16384 --height 200 -o wide.ppm
+"$PROGRAM" steep -t 0 -f 0.003 -s 1000000 -d 100 --width 480 --height 16384 -o tall.ppm
+"$PROGRAM" steep -t 0 -f 1 --top -9999.99 --width 1 --height 1 -o dot.ppm
+[ "$(wc -c < dot.ppm)" -eq 14 ]
