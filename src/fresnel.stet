@@ -97,3 +97,51 @@ proof fn fractions_are_ordered(a: Int, p: Int, b: Int, q: Int, c: Int, r: Int) {
   mul_monotonic(a * q, b * p, r)
   mul_monotonic(b * r, c * q, p)
 }
+
+pub proof fn ceiling_is_never_exceeded(ray: Ray, near: Point, far: Point, point: Point) {
+  require ray.spans(near),
+    ray.spans(far),
+    near.x <= point.x <= far.x,
+    point.y <= near.y,
+    near.y == far.y
+
+  claim not blockage(ray, point).exceeds(ceiling(ray, near, far))
+
+  (a, b) = (Int(ray.from.x), Int(ray.to.x))
+  (here, limit) = (blockage(ray, point), ceiling(ray, near, far))
+
+  // Along a level line the rise is linear, and the spread is a parabola that opens downward.
+  rise_is_largest_at_a_corner(ray, near, far, point)
+  parabola_bounds(a, near.x, point.x, far.x, b)
+  smaller_fraction(here.rise, here.spread, limit.rise, limit.spread)
+}
+
+proof fn rise_is_largest_at_a_corner(ray: Ray, near: Point, far: Point, point: Point) {
+  require ray.from.x < ray.to.x, near.x <= point.x <= far.x, point.y <= near.y, near.y == far.y
+
+  claim scaled_height(ray, point) <= max(scaled_height(ray, near), scaled_height(ray, far))
+
+  mul_monotonic(point.y, near.y, ray.to.x - ray.from.x)
+  if ray.to.y >= ray.from.y {
+    mul_monotonic(near.x, point.x, ray.to.y - ray.from.y)
+  } else {
+    mul_monotonic(point.x, far.x, ray.from.y - ray.to.y)
+  }
+}
+
+proof fn parabola_bounds(a: Int, left: Int, x: Int, right: Int, b: Int) {
+  require a < left <= x <= right < b
+
+  claim (x - a) * (b - x) >= min((left - a) * (b - left), (right - a) * (b - right))
+  claim (x - a) * (b - x) <= (right - a) * (b - left)
+}
+
+proof fn smaller_fraction(m: Int, p: Int, n: Int, q: Int) {
+  require m <= n, p > 0, q > 0, if n >= 0 { p >= q } else { p <= q }
+
+  claim signed_square(m) * q <= signed_square(n) * p
+
+  prove signed_square(m) <= signed_square(n)
+
+  mul_monotonic(signed_square(m), signed_square(n), q)
+}

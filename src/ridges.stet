@@ -14,9 +14,31 @@ data Stretch { first: Size, end: Size, left: X, right: X, top: Y, parts: Parts }
 
 type Parts = leaf | halves(Stretch, Stretch)
 
+// Every box holds its samples, and its halves share them out.
+spec fn describes(stretch: Stretch, samples: [Point]) -> Bool {
+  stretch.first <= stretch.end <= samples.size
+    and every i in stretch.first..stretch.end {
+      stretch.left <= samples[i].x <= stretch.right and samples[i].y <= stretch.top
+    }
+    and match stretch.parts {
+      :leaf => true
+      :halves(near, far) => near.first == stretch.first
+        and near.end == far.first
+        and far.end == stretch.end
+        and describes(near, samples)
+        and describes(far, samples)
+    }
+}
+
 fn Stretch.of(samples: [Point], first: Size, end: Size) -> Stretch {
+  require first < end <= samples.size
+
+  claim result.first == first and result.end == end and describes(result, samples)
+
   var left = samples[first].x, right = left, top = samples[first].y
   for i in first..end {
+    invariant every j in first..i { left <= samples[j].x <= right and samples[j].y <= top }
+
     sample = samples[i]
     (left, right, top) = (min(left, sample.x), max(right, sample.x), max(top, sample.y))
   }
@@ -52,8 +74,14 @@ fn Stretch.ceiling(self, ray: Ray) -> Candidate? {
 }
 
 pub type Ridges { pub readonly samples: List<Point>, root: Stretch }
+  claim @root.first == 0 and @root.end == @samples.size and describes(@root, @samples)
 
 pub fn Ridges.new(profile: Profile) -> Ridges {
+  claim result.samples.size == profile.heights.size
+  claim every i, sample in result.samples {
+    sample.x == i * profile.stride and sample.y == profile.heights[i]
+  }
+
   Ridges.of(List.filled_by(profile.heights.size, index => profile.sample(index)))
 }
 
@@ -65,6 +93,13 @@ fn Ridges.of(take samples: List<Point>) -> Ridges {
 // Returns the sample with the largest Fresnel parameter, or none if no sample is between the ray's
 // ends. Of several that tie, it's the one nearest the transmitter.
 pub fn Ridges.main_edge(self, ray: Ray) -> Point? {
+  claim if result is some(edge) { ray.from.x < edge.x < ray.to.x and @samples.has(edge) }
+  claim every sample in @samples {
+    if ray.from.x < sample.x < ray.to.x {
+      result is some(edge) and not fresnel.has_larger_parameter(ray, sample, edge)
+    }
+  }
+
   search(@samples, @root, @root.ceiling(ray), ray, none)?.point
 }
 
@@ -76,17 +111,32 @@ fn search(
   ray: Ray,
   rival: Candidate?,
 ) -> Candidate? {
-  if not may_beat(ceiling, rival) { return rival }
+  proved require describes(stretch, samples), ceiling == stretch.ceiling(ray)
+
+  claim is_best(result, samples, stretch, ray, rival)
+
+  if not may_beat(ceiling, rival) {
+    prove every i in stretch.first..stretch.end { holds_off(rival, ray, samples[i]) } by {
+      box_can_be_skipped(stretch, ray, samples[i], rival)
+    }
+
+    return rival
+  }
+
   :halves(near, far) = stretch.parts else return scan(samples, stretch, ray, rival)
   (near_ceiling, far_ceiling) = (near.ceiling(ray), far.ceiling(ray))
 
   // The likelier half goes first, so that the other can usually be skipped.
   if may_beat(far_ceiling, near_ceiling) {
-    best = search(samples, far, far_ceiling, ray, rival)
-    search(samples, near, near_ceiling, ray, best)
+    so_far = search(samples, far, far_ceiling, ray, rival)
+    best = search(samples, near, near_ceiling, ray, so_far)
+    proof winner_inherits(rival, so_far, best, ray)
+    best
   } else {
-    best = search(samples, near, near_ceiling, ray, rival)
-    search(samples, far, far_ceiling, ray, best)
+    so_far = search(samples, near, near_ceiling, ray, rival)
+    best = search(samples, far, far_ceiling, ray, so_far)
+    proof winner_inherits(rival, so_far, best, ray)
+    best
   }
 }
 
@@ -95,13 +145,104 @@ fn may_beat(ceiling: Candidate?, best: Candidate?) -> Bool {
 }
 
 fn scan(samples: [Point], stretch: Stretch, ray: Ray, rival: Candidate?) -> Candidate? {
+  proved require stretch.first <= stretch.end <= samples.size
+
+  claim is_best(result, samples, stretch, ray, rival)
+
   var best = rival
   for i in stretch.first..stretch.end {
+    invariant best == rival or is_sample(best, samples, ray)
+    invariant not may_beat(rival, best)
+    invariant every j in stretch.first..i { holds_off(best, ray, samples[j]) }
+
     point = samples[i]
     if not ray.spans(point) { continue }
     candidate = Candidate { point, blockage: blockage(ray, point) }
-    if candidate.beats(best) { best = candidate }
+    if candidate.beats(best) {
+      proof winner_inherits(rival, best, candidate, ray)
+      best = candidate
+    }
   }
 
   best
+}
+
+// The rest of this file is the proof that the search misses nothing.
+
+// `best` is the rival or a sample, and neither the rival nor any of the stretch's samples beats it.
+spec fn is_best(
+  best: Candidate?,
+  samples: [Point],
+  stretch: Stretch,
+  ray: Ray,
+  rival: Candidate?,
+) -> Bool {
+  (best == rival or is_sample(best, samples, ray))
+    and not may_beat(rival, best)
+    and every i in stretch.first..stretch.end {
+      i < samples.size and holds_off(best, ray, samples[i])
+    }
+}
+
+spec fn is_sample(best: Candidate?, samples: [Point], ray: Ray) -> Bool {
+  best is some(found)
+    and samples.has(found.point)
+    and ray.spans(found.point)
+    and found.blockage == blockage(ray, found.point)
+}
+
+// The point doesn't beat `best`.
+spec fn holds_off(best: Candidate?, ray: Ray, point: Point) -> Bool {
+  not ray.spans(point) or not Candidate { point, blockage: blockage(ray, point) }.beats(best)
+}
+
+proof fn losing_is_transitive(a: Candidate?, b: Candidate?, c: Candidate?) {
+  require not may_beat(a, b), not may_beat(b, c)
+
+  claim not may_beat(a, c)
+
+  if (a, b, c) is (some(p), some(q), some(r)) {
+    fresnel.ranking_is_transitive(p.blockage, q.blockage, r.blockage)
+    if not r.blockage.exceeds(p.blockage) {
+      fresnel.ranking_is_transitive(q.blockage, r.blockage, p.blockage)
+      fresnel.ranking_is_transitive(r.blockage, p.blockage, q.blockage)
+    }
+  }
+}
+
+// Whatever didn't beat the last best doesn't beat the one that replaces it.
+proof fn winner_inherits(rival: Candidate?, last: Candidate?, best: Candidate?, ray: Ray) {
+  require not may_beat(rival, last), not may_beat(last, best)
+
+  claim not may_beat(rival, best)
+  claim every point: Point {
+    if holds_off(last, ray, point) { holds_off(best, ray, point) }
+  }
+
+  losing_is_transitive(rival, last, best)
+  prove every point: Point {
+    if holds_off(last, ray, point) { holds_off(best, ray, point) }
+  } by {
+    if ray.spans(point) and holds_off(last, ray, point) {
+      losing_is_transitive(Candidate { point, blockage: blockage(ray, point) }, last, best)
+    }
+  }
+}
+
+proof fn box_can_be_skipped(stretch: Stretch, ray: Ray, point: Point, best: Candidate?) {
+  require stretch.left <= point.x <= stretch.right, point.y <= stretch.top
+  require not may_beat(stretch.ceiling(ray), best)
+
+  claim holds_off(best, ray, point)
+
+  if ray.spans(point) {
+    near = Point { x: max(Int(stretch.left), ray.from.x + 1), y: stretch.top }
+    far = Point { x: min(Int(stretch.right), ray.to.x - 1), y: stretch.top }
+    fresnel.ceiling_is_never_exceeded(ray, near, far, point)
+    losing_is_transitive(
+      Candidate { point, blockage: blockage(ray, point) },
+      stretch.ceiling(ray),
+      best,
+    )
+  }
 }
