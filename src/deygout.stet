@@ -28,6 +28,10 @@ pub fn Site.new(take profile: Profile, mast: Mast, frequency: Megahertz, depth: 
 
 fn Site.wavelength(self) -> F64 { 299.792458 / @frequency }
 
+fn Site.edge_loss(self, ray: Ray, point: Point) -> Int {
+  knife_edge.loss(fresnel.parameter(ray, point, @profile.metres(1), @wavelength()))
+}
+
 data Edge {
   point: Point,
   level: Int,  // 1 for the whole path's main edge, 2 for those on either side of it, and so on
@@ -36,9 +40,27 @@ data Edge {
 
 // The edges of a path, in order from the transmitter. The path's main edge is at the given level.
 fn Site.edges(self, ray: Ray, level: Int) -> List<Edge> {
+  proved require 1 <= level <= @depth + 1
+  decreases @depth + 1 - level
+
+  claim terminates
+
+  // No branch goes too deep, and there are no more edges than that many levels can hold.
+  claim every edge in result { level <= edge.level <= @depth }
+  claim result.size < 1 << (@depth + 1 - level)
+
+  // No edge is counted twice, lies outside the path or adds signal.
+  claim every i in 1..result.size { result[i - 1].point.x < result[i].point.x }
+  claim every edge in result { ray.from.x < edge.point.x < ray.to.x and edge.loss > 0 }
+
+  // The main edge is only left out if it has no loss.
+  claim if level <= @depth and @ridges.main_edge(ray) is some(main) and @edge_loss(ray, main) > 0 {
+    result.has(Edge { point: main, level, loss: @edge_loss(ray, main) })
+  }
+
   if level > @depth { return [] }
   point = @ridges.main_edge(ray) else return []
-  loss = knife_edge.loss(fresnel.parameter(ray, point, @profile.metres(1), @wavelength()))
+  loss = @edge_loss(ray, point)
 
   // The path is clear. Bending it down to this edge would make obstacles of the ground beside it.
   if loss == 0 { return [] }
@@ -59,6 +81,7 @@ pub type Reading = ground | air(loss: Int)
 
 pub fn Site.reading(self, point: Point) -> Reading {
   claim (result is :ground) == @profile.is_below_ground(point)
+  claim if result is :air(loss) { loss >= 0 }
 
   if @profile.is_below_ground(point) { :ground } else { :air(@diffraction_loss(point)) }
 }
