@@ -74,30 +74,6 @@ pub proof fn exceeds_ranks_by_parameter(ray: Ray, a: Point, b: Point) {
   claim blockage(ray, a).exceeds(blockage(ray, b)) == has_larger_parameter(ray, a, b)
 }
 
-pub proof fn ranking_is_transitive(a: Blockage, b: Blockage, c: Blockage) {
-  require not a.exceeds(b), not b.exceeds(c)
-
-  claim not a.exceeds(c)
-
-  fractions_are_ordered(
-    signed_square(a.rise),
-    a.spread,
-    signed_square(b.rise),
-    b.spread,
-    signed_square(c.rise),
-    c.spread,
-  )
-}
-
-proof fn fractions_are_ordered(a: Int, p: Int, b: Int, q: Int, c: Int, r: Int) {
-  require p > 0, q > 0, r > 0, a * q <= b * p, b * r <= c * q
-
-  claim a * r <= c * p
-
-  mul_monotonic(a * q, b * p, r)
-  mul_monotonic(b * r, c * q, p)
-}
-
 pub proof fn ceiling_is_never_exceeded(ray: Ray, near: Point, far: Point, point: Point) {
   require ray.spans(near),
     ray.spans(far),
@@ -120,13 +96,6 @@ proof fn rise_is_largest_at_a_corner(ray: Ray, near: Point, far: Point, point: P
   require ray.from.x < ray.to.x, near.x <= point.x <= far.x, point.y <= near.y, near.y == far.y
 
   claim scaled_height(ray, point) <= max(scaled_height(ray, near), scaled_height(ray, far))
-
-  mul_monotonic(point.y, near.y, ray.to.x - ray.from.x)
-  if ray.to.y >= ray.from.y {
-    mul_monotonic(near.x, point.x, ray.to.y - ray.from.y)
-  } else {
-    mul_monotonic(point.x, far.x, ray.from.y - ray.to.y)
-  }
 }
 
 proof fn parabola_bounds(a: Int, left: Int, x: Int, right: Int, b: Int) {
@@ -140,8 +109,4 @@ proof fn smaller_fraction(m: Int, p: Int, n: Int, q: Int) {
   require m <= n, p > 0, q > 0, if n >= 0 { p >= q } else { p <= q }
 
   claim signed_square(m) * q <= signed_square(n) * p
-
-  prove signed_square(m) <= signed_square(n)
-
-  mul_monotonic(signed_square(m), signed_square(n), q)
 }

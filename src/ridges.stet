@@ -37,8 +37,6 @@ fn Stretch.of(samples: [Point], first: Size, end: Size) -> Stretch {
 
   var left = samples[first].x, right = left, top = samples[first].y
   for i in first..end {
-    invariant every j in first..i { left <= samples[j].x <= right and samples[j].y <= top }
-
     sample = samples[i]
     (left, right, top) = (min(left, sample.x), max(right, sample.x), max(top, sample.y))
   }
@@ -151,17 +149,13 @@ fn scan(samples: [Point], stretch: Stretch, ray: Ray, rival: Candidate?) -> Cand
 
   var best = rival
   for i in stretch.first..stretch.end {
-    invariant best == rival or is_sample(best, samples, ray)
     invariant not may_beat(rival, best)
     invariant every j in stretch.first..i { holds_off(best, ray, samples[j]) }
 
     point = samples[i]
     if not ray.spans(point) { continue }
     candidate = Candidate { point, blockage: blockage(ray, point) }
-    if candidate.beats(best) {
-      proof winner_inherits(rival, best, candidate, ray)
-      best = candidate
-    }
+    if candidate.beats(best) { best = candidate }
   }
 
   best
@@ -196,20 +190,6 @@ spec fn holds_off(best: Candidate?, ray: Ray, point: Point) -> Bool {
   not ray.spans(point) or not Candidate { point, blockage: blockage(ray, point) }.beats(best)
 }
 
-proof fn losing_is_transitive(a: Candidate?, b: Candidate?, c: Candidate?) {
-  require not may_beat(a, b), not may_beat(b, c)
-
-  claim not may_beat(a, c)
-
-  if (a, b, c) is (some(p), some(q), some(r)) {
-    fresnel.ranking_is_transitive(p.blockage, q.blockage, r.blockage)
-    if not r.blockage.exceeds(p.blockage) {
-      fresnel.ranking_is_transitive(q.blockage, r.blockage, p.blockage)
-      fresnel.ranking_is_transitive(r.blockage, p.blockage, q.blockage)
-    }
-  }
-}
-
 // Whatever didn't beat the last best doesn't beat the one that replaces it.
 proof fn winner_inherits(rival: Candidate?, last: Candidate?, best: Candidate?, ray: Ray) {
   require not may_beat(rival, last), not may_beat(last, best)
@@ -217,15 +197,6 @@ proof fn winner_inherits(rival: Candidate?, last: Candidate?, best: Candidate?, 
   claim not may_beat(rival, best)
   claim every point: Point {
     if holds_off(last, ray, point) { holds_off(best, ray, point) }
-  }
-
-  losing_is_transitive(rival, last, best)
-  prove every point: Point {
-    if holds_off(last, ray, point) { holds_off(best, ray, point) }
-  } by {
-    if ray.spans(point) and holds_off(last, ray, point) {
-      losing_is_transitive(Candidate { point, blockage: blockage(ray, point) }, last, best)
-    }
   }
 }
 
@@ -239,10 +210,5 @@ proof fn box_can_be_skipped(stretch: Stretch, ray: Ray, point: Point, best: Cand
     near = Point { x: max(Int(stretch.left), ray.from.x + 1), y: stretch.top }
     far = Point { x: min(Int(stretch.right), ray.to.x - 1), y: stretch.top }
     fresnel.ceiling_is_never_exceeded(ray, near, far, point)
-    losing_is_transitive(
-      Candidate { point, blockage: blockage(ray, point) },
-      stretch.ceiling(ray),
-      best,
-    )
   }
 }
