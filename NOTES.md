@@ -2,12 +2,33 @@
 
 ## Open questions
 - **Is every sample a possible edge, or only a crest?** Every sample, since the spec asks for the
-  largest Fresnel parameter, and a hill's shoulder can block a path without being a crest.
-- **Is the earth curved?** The spec doesn't say so, so heights are taken as they're given.
+  largest Fresnel parameter, and a hill's shoulder can block a path without being a crest. The cost
+  is that the main edge's own neighbors can be the next edges. The example's hills lose about 12 dB
+  more at depth 2 when they're sampled every metre than every 50 m, with a visible step where the
+  shadow begins. The spec names no correction for that, so there's none.
+- **Is the earth curved?** The spec doesn't say so, so heights are taken as they're given. The bulge
+  would be about 6 m in the middle of a 20 km path, and 37 m on one of 50 km.
+- **Does "whole-metre spacing" mean one metre?** It's read as any whole number, and 1 by default.
 
 ## Rules that must always hold
 1. The main edge of a path lies strictly between the path's two ends.
-2. No ground between those ends has a larger Fresnel parameter than the main edge.
+2. No sample between those ends has a larger Fresnel parameter than the main edge.
 3. No branch of the method goes deeper than the depth that I asked for, and no edge counts twice.
 4. An edge that blocks more never costs less, and no edge ever adds signal.
 5. A point below the ground is drawn as terrain and is never given a loss. Every other point gets one.
+
+## Other rules
+- A path whose main edge has no loss (a parameter of about -0.78 or less) is clear, and isn't split.
+- Of samples that tie for the main edge, the one nearest the transmitter is chosen.
+- Heights are rounded to the centimetre, and each edge's loss to 0.01 dB.
+- A pixel shows the point at its middle. A point exactly on the ground is in the air.
+- Within a wavelength of the antenna, the free-space field is taken as that at one wavelength.
+- The colors span 100 dB, and depend only on the profile's length. A field beyond either end of the
+  legend has that end's color.
+- A picture that's under 480 pixels wide or 200 high is just the section, with no axes or legend.
+- The picture isn't written to a terminal, or over the profile that's named.
+- `--top` has to be above the lowest ground, and at most 30,000 m.
+- So that the exact comparison fits in 128 bits, a profile has 2 to 1,000,001 heights, each within
+  10,000 m of sea level, and the antenna is 0 to 10,000 m above the ground.
+- The frequency is 3 kHz to 3 THz, the spacing up to 1,000,000 m, the depth up to 100, and a side of
+  the picture up to 16,384 pixels.
