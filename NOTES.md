@@ -3,7 +3,7 @@
 ## Open questions
 - **Is every sample a possible edge, or only a crest?** Every sample, since the spec asks for the
   largest Fresnel parameter, and a hill's shoulder can block a path without being a crest. The cost
-  is that the main edge's own neighbors can be the next edges. The example's hills lose about 12 dB
+  is that the main edge's own neighbors can be the next edges. The example's hills lose 6 to 10 dB
   more at depth 2 when they're sampled every metre than every 50 m, with a visible step where the
   shadow begins. The spec names no correction for that, so there's none.
 - **Is the earth curved?** The spec doesn't say so, so heights are taken as they're given. The bulge
