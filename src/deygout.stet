@@ -29,6 +29,11 @@ pub fn Site.new(take profile: Profile, mast: Mast, frequency: Megahertz, depth: 
 fn Site.wavelength(self) -> F64 { 299.792458 / @frequency }
 
 fn Site.edge_loss(self, ray: Ray, point: Point) -> Int {
+  proved require ray.spans(point)
+
+  claim never panics
+  claim terminates
+
   knife_edge.loss(fresnel.parameter(ray, point, @profile.metres(1), @wavelength()))
 }
 
@@ -52,6 +57,10 @@ fn Site.edges(self, ray: Ray, level: Int) -> List<Edge> {
   // No edge is counted twice, lies outside the path or adds signal.
   claim every i in 1..result.size { result[i - 1].point.x < result[i].point.x }
   claim every edge in result { ray.from.x < edge.point.x < ray.to.x and edge.loss > 0 }
+
+  // The losses can be added up without overflow.
+  claim result.size <= max(ray.to.x - ray.from.x - 1, 0)
+  claim every edge in result { edge.loss <= knife_edge.max_loss }
 
   // The main edge is only left out if it has no loss.
   claim if level <= @depth and @ridges.main_edge(ray) is some(main) and @edge_loss(ray, main) > 0 {
@@ -80,6 +89,9 @@ fn Site.diffraction_loss(self, receiver: Point) -> Int {
 pub type Reading = ground | air(loss: Int)
 
 pub fn Site.reading(self, point: Point) -> Reading {
+  claim terminates
+  claim never panics except ["deep recursion"]
+
   claim (result is :ground) == @profile.is_below_ground(point)
   claim if result is :air(loss) { loss >= 0 }
 

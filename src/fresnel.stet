@@ -8,7 +8,7 @@
 // h |h| / (d1 d2) does, which is a fraction of whole numbers and is compared with no rounding.
 import ./geometry { Point, Ray, max_x, metres }
 
-// These ranges keep the products in `compare` within an i128.
+// These ranges keep the products in `exceeds` within an i128.
 pub type Rise = Int where -12_000_000_000_000 <= it <= 12_000_000_000_000
 pub type Spread = Int where 1 <= it <= max_x * max_x
 
@@ -33,6 +33,10 @@ pub fn Blockage.exceeds(self, other: Blockage) -> Bool {
 
 // A blockage that no point exceeds, if it's on or under the level line from `near` to `far`.
 pub fn ceiling(ray: Ray, near: Point, far: Point) -> Blockage {
+  require ray.spans(near), ray.spans(far)
+
+  claim never panics
+
   (a, b) = (blockage(ray, near), blockage(ray, far))
   rise = max(a.rise, b.rise)
   if rise >= 0 { return Blockage { rise, spread: min(a.spread, b.spread) } }
@@ -41,6 +45,8 @@ pub fn ceiling(ray: Ray, near: Point, far: Point) -> Blockage {
 
 // The point's Fresnel parameter. Both the tick and the wavelength are in metres.
 pub fn parameter(ray: Ray, point: Point, tick: F64, wavelength: F64) -> F64 {
+  require ray.spans(point)
+
   Blockage { rise, spread } = blockage(ray, point)
   span = F64(ray.to.x - ray.from.x)
   metres(rise) * (2.0 / (wavelength * tick * span * F64(spread))).sqrt()

@@ -6,7 +6,7 @@
 // value of v at which each hundredth of a decibel is reached, and a loss is a count of those.
 
 // In hundredths of a decibel. No input that the program accepts comes to 220 dB at one edge.
-const max_loss = 22_000
+pub const max_loss = 22_000
 
 // The Fresnel parameter from which J rounds to this loss or more.
 fn threshold(loss: Int) -> F64 {
@@ -20,7 +20,7 @@ const thresholds: Thresholds = List.filled_by(max_loss, i => threshold(i + 1))
 
 // In hundredths of a decibel.
 pub fn loss(fresnel: F64) -> Int {
-  claim result >= 0
+  claim 0 <= result <= max_loss
 
   thresholds.partition_point(start => start <= fresnel)
 }
