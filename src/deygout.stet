@@ -19,8 +19,13 @@ pub type Site {
   pub readonly depth: Depth,
   ridges: Ridges,
 }
+  claim @ridges.are_samples_of(@profile)
+  claim @antenna.x == 0 and @antenna.y >= @profile.heights[0]
 
 pub fn Site.new(take profile: Profile, mast: Mast, frequency: Megahertz, depth: Depth) -> Site {
+  claim result.profile == profile and result.antenna.y == profile.heights[0] + mast
+  claim result.frequency == frequency and result.depth == depth
+
   antenna = Point { x: 0, y: profile.heights[0] + mast }
   ridges = Ridges(profile)
   Site { profile, antenna, frequency, depth, ridges }

@@ -74,11 +74,14 @@ fn Stretch.ceiling(self, ray: Ray) -> Candidate? {
 pub type Ridges { pub readonly samples: List<Point>, root: Stretch }
   claim @root.first == 0 and @root.end == @samples.size and describes(@root, @samples)
 
-pub fn Ridges.new(profile: Profile) -> Ridges {
-  claim result.samples.size == profile.heights.size
-  claim every i, sample in result.samples {
+pub spec fn Ridges.are_samples_of(self, profile: Profile) -> Bool {
+  @samples.size == profile.heights.size and every i, sample in @samples {
     sample.x == i * profile.stride and sample.y == profile.heights[i]
   }
+}
+
+pub fn Ridges.new(profile: Profile) -> Ridges {
+  claim result.are_samples_of(profile)
 
   Ridges.of(List.filled_by(profile.heights.size, index => profile.sample(index)))
 }
@@ -95,6 +98,12 @@ pub fn Ridges.main_edge(self, ray: Ray) -> Point? {
   claim every sample in @samples {
     if ray.from.x < sample.x < ray.to.x {
       result is some(edge) and not fresnel.has_larger_parameter(ray, sample, edge)
+    }
+  }
+
+  claim every sample in @samples {
+    if result is some(edge) and ray.from.x < sample.x < edge.x {
+      fresnel.has_larger_parameter(ray, edge, sample)
     }
   }
 

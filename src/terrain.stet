@@ -47,6 +47,8 @@ pub type Profile {
 type Stride = Int where 1 <= it <= max_x  // ticks from one sample to the next
 
 pub fn Profile.new(take heights: Heights, spacing: Spacing) -> Profile {
+  claim result.heights == heights and result.spacing == spacing
+
   stride = max_x / (heights.size - 1)
   Profile { heights, spacing, stride }
 }
