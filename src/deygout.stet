@@ -54,6 +54,7 @@ fn Site.edges(self, ray: Ray, level: Int) -> List<Edge> {
   decreases @depth + 1 - level
 
   claim terminates
+  claim result == @textbook_edges(ray, level)
 
   // No branch goes too deep, and there are no more edges than that many levels can hold.
   claim every edge in result { level <= edge.level <= @depth }
@@ -72,6 +73,7 @@ fn Site.edges(self, ray: Ray, level: Int) -> List<Edge> {
     result.has(Edge { point: main, level, loss: @edge_loss(ray, main) })
   }
 
+  proof search_finds_the_textbook_edge(self, ray)
   if level > @depth { return [] }
   point = @ridges.main_edge(ray) else return []
   loss = @edge_loss(ray, point)
@@ -99,6 +101,9 @@ pub fn Site.reading(self, point: Point) -> Reading {
 
   claim (result is :ground) == @profile.is_below_ground(point)
   claim if result is :air(loss) { loss >= 0 }
+  claim if result is :air(loss) {
+    loss == @textbook_edges(Ray { from: @antenna, to: point }, 1).sum(edge => edge.loss)
+  }
 
   if @profile.is_below_ground(point) { :ground } else { :air(@diffraction_loss(point)) }
 }
@@ -111,4 +116,43 @@ pub fn free_space_field(distance: F64) -> F64 { 20.0 * (F64(30).sqrt() * 1e6 / d
 pub fn Site.field_strength(self, point: Point, loss: Int) -> F64 {
   distance = @profile.metres(point.x - @antenna.x).hypot(metres(point.y - @antenna.y))
   free_space_field(max(distance, @wavelength())) - F64(loss) / 100.0
+}
+
+// The rest of this file is the method as SPEC.md gives it, which the code is proved against. It
+// shares only `edge_loss` with the code, and tries every sample in place of the search.
+
+// The sample is strictly between the ray's ends. None there has a larger Fresnel parameter, and
+// those that are nearer the transmitter have smaller ones.
+spec fn is_main_edge(samples: [Point], ray: Ray, edge: Point) -> Bool {
+  ray.from.x < edge.x < ray.to.x and every rival in samples {
+    if ray.from.x < rival.x < edge.x {
+      fresnel.has_larger_parameter(ray, edge, rival)
+    } else if edge.x < rival.x < ray.to.x {
+      not fresnel.has_larger_parameter(ray, rival, edge)
+    } else {
+      true
+    }
+  }
+}
+
+spec fn Site.textbook_main_edge(self, ray: Ray) -> Point? {
+  index = try @ridges.samples.find_where(sample => is_main_edge(@ridges.samples, ray, sample))
+  @ridges.samples[index]
+}
+
+// The path's main edge, and those of the paths on either side of it, down to the depth.
+spec fn Site.textbook_edges(self, ray: Ray, level: Int) -> [Edge] {
+  decreases @depth + 1 - level
+
+  if not (1 <= level <= @depth) { return [] }
+  main = @textbook_main_edge(ray) else return []
+  loss = @edge_loss(ray, main)
+  if loss == 0 { return [] }
+  @textbook_edges(Ray { from: ray.from, to: main }, level + 1)
+    + [Edge { point: main, level, loss }]
+    + @textbook_edges(Ray { from: main, to: ray.to }, level + 1)
+}
+
+proof fn search_finds_the_textbook_edge(site: Site, ray: Ray) {
+  claim site.ridges.main_edge(ray) == site.textbook_main_edge(ray)
 }
