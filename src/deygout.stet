@@ -42,6 +42,27 @@ fn Site.edge_loss(self, ray: Ray, point: Point) -> Int {
   knife_edge.loss(fresnel.parameter(ray, point, @profile.metres(1), @wavelength()))
 }
 
+// An edge that blocks more never costs less, whichever paths the two are on.
+pub proof fn blocking_more_never_costs_less(
+  site: Site,
+  ray: Ray,
+  point: Point,
+  other_ray: Ray,
+  other: Point,
+) {
+  require ray.spans(point), other_ray.spans(other)
+  require not fresnel.blocks_more(ray, point, other_ray, other)
+
+  claim site.edge_loss(ray, point) <= site.edge_loss(other_ray, other)
+
+  (tick, wavelength) = (site.profile.metres(1), site.wavelength())
+  fresnel.parameter_follows_ranking(ray, point, other_ray, other, tick, wavelength)
+  knife_edge.loss_never_decreases(
+    fresnel.parameter(ray, point, tick, wavelength),
+    fresnel.parameter(other_ray, other, tick, wavelength),
+  )
+}
+
 data Edge {
   point: Point,
   level: Int,  // 1 for the whole path's main edge, 2 for those on either side of it, and so on

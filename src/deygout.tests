@@ -48,6 +48,15 @@ test "one watt gives 74.77 dBµV/m at a kilometre, less the loss" {
   expect site.field_strength(site.antenna, 0).is_near(134.7712, 0.0001)
 }
 
+// Their parameters differ by a part in 10^16, and the frequency puts them where a loss rounds up.
+test "of two edges that nearly tie, the one that blocks more doesn't cost less" {
+  site = Site(Profile([0, 0], 10_000), 0, each(739.639776368784, 781.610080674489), 1)
+  ray = Ray { from: site.antenna, to: Point { x: 1_000_000, y: 0 } }
+  (more, less) = (Point { x: 101_971, y: 99_899 }, Point { x: 400_100, y: 161_734 })
+  expect fresnel.blockage(ray, more).exceeds(fresnel.blockage(ray, less))
+  expect site.edge_loss(ray, more) >= site.edge_loss(ray, less)
+}
+
 // The method as a textbook gives it, in metres and decibels. Points are (distance, height).
 fn model_loss(
   ground: [(F64, F64)],

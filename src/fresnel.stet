@@ -6,11 +6,14 @@
 //
 // Along one ray, the wavelength and d1 + d2 are the same for every point. So points rank as
 // h |h| / (d1 d2) does, which is a fraction of whole numbers and is compared with no rounding.
-import ./geometry { Point, Ray, max_x, metres }
+import ./geometry { Point, Ray, max_x }
+import ./quotient
 
 // These ranges keep the products in `exceeds` within an i128.
 pub type Rise = Int where -12_000_000_000_000 <= it <= 12_000_000_000_000
 pub type Spread = Int where 1 <= it <= max_x * max_x
+
+pub type Length = F64 where 1e-7 <= it <= 1e7  // metres, with room for any tick or wavelength
 
 pub data Blockage {
   rise: Rise,      // h (d1 + d2)
@@ -44,12 +47,26 @@ pub fn ceiling(ray: Ray, near: Point, far: Point) -> Blockage {
 }
 
 // The point's Fresnel parameter. Both the tick and the wavelength are in metres.
-pub fn parameter(ray: Ray, point: Point, tick: F64, wavelength: F64) -> F64 {
+//
+// All that depends on the point or the ray goes into one exact fraction before anything is rounded.
+// Otherwise, of two points that nearly tie, the one that blocks more could get the smaller value.
+pub fn parameter(ray: Ray, point: Point, tick: Length, wavelength: Length) -> F64 {
   require ray.spans(point)
 
+  claim if scaled_height(ray, point) < 0 { result <= 0.0 } else { result >= 0.0 }
+
   Blockage { rise, spread } = blockage(ray, point)
-  span = F64(ray.to.x - ray.from.x)
-  metres(rise) * (2.0 / (wavelength * tick * span * F64(spread))).sqrt()
+  proof rise_is_bounded(ray, point)
+  ratio = quotient.to_float(i128(rise) * rise, (ray.to.x - ray.from.x) * spread)
+  size = (ratio * ratio_to_square(tick, wavelength)).sqrt()
+  if rise < 0 { -size } else { size }
+}
+
+// What turns h^2 (d1 + d2) / (d1 d2), in square centimetres to a tick, into v^2.
+fn ratio_to_square(tick: Length, wavelength: Length) -> F64 {
+  claim 1e-20 <= result <= 1e20
+
+  2.0 / (100.0 * 100.0 * wavelength * tick)
 }
 
 // The rule that the search is proved against. It's written from the formula above, and calls none
@@ -58,6 +75,16 @@ pub fn parameter(ray: Ray, point: Point, tick: F64, wavelength: F64) -> F64 {
 pub spec fn has_larger_parameter(ray: Ray, a: Point, b: Point) -> Bool {
   signed_square(scaled_height(ray, a)) * distance_product(ray, b)
     > signed_square(scaled_height(ray, b)) * distance_product(ray, a)
+}
+
+// The same for points on two rays, whose lengths needn't be equal.
+pub spec fn blocks_more(ray: Ray, point: Point, other_ray: Ray, other: Point) -> Bool {
+  signed_square(scaled_height(ray, point)) * length_product(other_ray, other)
+    > signed_square(scaled_height(other_ray, other)) * length_product(ray, point)
+}
+
+spec fn length_product(ray: Ray, point: Point) -> Int {
+  (ray.to.x - ray.from.x) * distance_product(ray, point)
 }
 
 spec fn signed_square(n: Int) -> Int {
@@ -78,6 +105,61 @@ pub proof fn exceeds_ranks_by_parameter(ray: Ray, a: Point, b: Point) {
   require ray.spans(a), ray.spans(b)
 
   claim blockage(ray, a).exceeds(blockage(ray, b)) == has_larger_parameter(ray, a, b)
+}
+
+pub proof fn rankings_agree_on_one_ray(ray: Ray, a: Point, b: Point) {
+  require ray.spans(a), ray.spans(b)
+
+  claim blocks_more(ray, a, ray, b) == has_larger_parameter(ray, a, b)
+}
+
+// Rounding never puts two parameters the wrong way round, and never splits a tie.
+pub proof fn parameter_follows_ranking(
+  ray: Ray,
+  point: Point,
+  other_ray: Ray,
+  other: Point,
+  tick: Length,
+  wavelength: Length,
+) {
+  require ray.spans(point), other_ray.spans(other), not blocks_more(ray, point, other_ray, other)
+
+  claim parameter(ray, point, tick, wavelength) <= parameter(other_ray, other, tick, wavelength)
+
+  (m, p) = (scaled_height(ray, point), length_product(ray, point))
+  (n, q) = (scaled_height(other_ray, other), length_product(other_ray, other))
+  rise_is_bounded(ray, point)
+  rise_is_bounded(other_ray, other)
+  factor = ratio_to_square(tick, wavelength)
+  (a, b) = (quotient.to_float(m * m, p), quotient.to_float(n * n, q))
+  if m >= 0 {
+    prove n >= 0
+    quotient.keeps_order(m * m, p, n * n, q)
+    root_keeps_order(a * factor, b * factor)
+  } else if n < 0 {
+    quotient.keeps_order(n * n, q, m * m, p)
+    root_keeps_order(b * factor, a * factor)
+  }
+}
+
+proof fn root_keeps_order(a: F64, b: F64) {
+  require 0.0 <= a <= b
+
+  claim a.sqrt() <= b.sqrt()
+}
+
+proof fn rise_is_bounded(ray: Ray, point: Point) {
+  require ray.spans(point)
+
+  claim scaled_height(ray, point) * scaled_height(ray, point)
+    <= quotient.max_quotient * length_product(ray, point)
+  claim 1 <= length_product(ray, point) <= 1 << 60
+
+  (rise, span) = (scaled_height(ray, point), ray.to.x - ray.from.x)
+  prove -6_000_000 * span <= rise <= 6_000_000 * span
+  prove rise * rise <= 36_000_000_000_000 * span * span
+  prove span <= 2 * distance_product(ray, point)
+  prove span * span <= 2 * length_product(ray, point)
 }
 
 pub proof fn ceiling_is_never_exceeded(ray: Ray, near: Point, far: Point, point: Point) {
