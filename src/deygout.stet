@@ -129,6 +129,32 @@ pub fn Site.reading(self, point: Point) -> Reading {
   if @profile.is_below_ground(point) { :ground } else { :air(@diffraction_loss(point)) }
 }
 
+// The harm would be to promise a planner signal that a ridge takes away. So whichever edges the
+// method picks, no ridge in the way is overlooked.
+pub proof fn no_ridge_is_overlooked(site: Site, receiver: Point, index: Int) {
+  require site.depth >= 1, 0 <= index < site.profile.heights.size
+  require 0 < index * site.profile.stride < receiver.x
+
+  spec ray = Ray { from: site.antenna, to: receiver }
+  spec ridge = Point { x: index * site.profile.stride, y: site.profile.heights[index] }
+
+  // The loss is at least what that ridge would cause by itself.
+  claim if site.reading(receiver) is :air(loss) { loss >= site.edge_loss(ray, ridge) }
+
+  // If it reaches the line of sight, that's at least 6 dB.
+  claim if site.reading(receiver) is :air(loss)
+      and (ridge.y - site.antenna.y) * receiver.x >= (receiver.y - site.antenna.y) * ridge.x {
+    loss >= 600
+  }
+
+  prove site.ridges.samples[index] == ridge
+  if site.ridges.main_edge(ray) is some(main) {
+    fresnel.rankings_agree_on_one_ray(ray, ridge, main)
+    blocking_more_never_costs_less(site, ray, ridge, ray, main)
+    prove site.edges(ray, 1).sum(edge => edge.loss) >= site.edge_loss(ray, main)
+  }
+}
+
 // In dBµV/m, this many metres from an antenna that radiates one watt evenly in all directions.
 pub fn free_space_field(distance: F64) -> F64 { 20.0 * (F64(30).sqrt() * 1e6 / distance).log10() }
 

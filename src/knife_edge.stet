@@ -14,13 +14,20 @@ fn threshold(loss: Int) -> F64 {
   ((decibels - 6.9) / 20.0 * F64(10).ln()).sinh() + 0.1
 }
 
-type Thresholds = List<F64> where it.size == max_loss and it.is_sorted()
+// 6 dB is reached by the time that an edge touches the path, where v is 0.
+type Thresholds = List<F64> where it.size == max_loss and it.is_sorted() and it[599] <= 0.0
 
 const thresholds: Thresholds = List.filled_by(max_loss, i => threshold(i + 1))
 
 // In hundredths of a decibel.
 pub fn loss(fresnel: F64) -> Int {
   claim 0 <= result <= max_loss
+
+  // It's the last loss whose threshold has been reached.
+  claim every i, start in thresholds { (i < result) == (start <= fresnel) }
+
+  // An edge that touches the path halves the field.
+  claim if fresnel >= 0.0 { result >= 600 }
 
   thresholds.partition_point(start => start <= fresnel)
 }
