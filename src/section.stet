@@ -11,6 +11,16 @@ pub data View { bottom: Y, top: Y } where bottom < top
 // Shows all of the ground and the antenna with some room around them, unless a top is given.
 // Returns none if that top isn't above the lowest ground.
 pub fn View.of(site: Site, top: Y?) -> View? {
+  claim (result is none)
+    == (top is some(chosen) and every height in site.profile.heights { chosen <= height })
+  claim if result is some(view) {
+    every height in site.profile.heights { view.bottom < height } and match top {
+      some(chosen) => view.top == chosen
+      none => site.antenna.y < view.top
+        and every height in site.profile.heights { height < view.top }
+    }
+  }
+
   var lowest = site.antenna.y, highest = site.antenna.y
   for height in site.profile.heights {
     (lowest, highest) = (min(lowest, height), max(highest, height))
@@ -34,17 +44,30 @@ pub fn Scale.of(site: Site) -> Scale {
 }
 
 pub fn Scale.color(self, field: F64) -> Rgb {
-  palette.field(F32((field - F64(@weakest)) / F64(@strongest - @weakest)))
+  claim never panics
+
+  palette.field(F32((field - F64(@weakest)) / (F64(@strongest) - F64(@weakest))))
 }
 
 pub data Section { site: Site, view: View, scale: Scale, columns: Side, rows: Side }
 
 // The middle of a pixel, to the nearest tick and centimetre.
 fn Section.point(self, column: Int, row: Int) -> Point {
+  require 0 <= column < @columns, 0 <= row < @rows
+
+  claim result.x <= @site.profile.last_x()
+  claim is_middle(result.x, @site.profile.last_x(), column, @columns)
+  claim is_middle(@view.top - result.y, @view.top - @view.bottom, row, @rows)
+
   Point {
     x: ((2 * column + 1) * @site.profile.last_x() + @columns) / (2 * @columns),
     y: @view.top - ((2 * row + 1) * (@view.top - @view.bottom) + @rows) / (2 * @rows),
   }
+}
+
+// If a length is cut into equal parts, the offset is within half a unit of that part's middle.
+spec fn is_middle(offset: Int, length: Int, part: Int, parts: Int) -> Bool {
+  -parts <= 2 * parts * offset - (2 * part + 1) * length <= parts
 }
 
 // How many pixels the point is under the surface.
@@ -56,11 +79,26 @@ fn Section.burial(self, point: Point) -> F32 {
 
 // How many rows the ground climbs in a column.
 fn Section.steepness(self, column: Int) -> F32 {
+  require 0 <= column < @columns
+
+  claim never panics
+
   (before, after) = (@point(max(column - 1, 0), 0), @point(min(column + 1, @columns - 1), 0))
   (@burial(after) - @burial(before)) / 2
 }
 
 pub fn Section.color(self, column: Int, row: Int) -> Rgb {
+  require 0 <= column < @columns, 0 <= row < @rows
+
+  // A pixel is terrain if its middle is below the ground. Any other shows the field at its middle.
+  spec middle = @point(column, row)
+  claim if @site.profile.is_below_ground(middle) {
+    identical(result, palette.terrain(@burial(middle), @steepness(column)))
+  } else {
+    @site.reading(middle) is :air(loss)
+      and identical(result, @scale.color(@site.field_strength(middle, loss)))
+  }
+
   point = @point(column, row)
   match @site.reading(point) {
     :ground => palette.terrain(@burial(point), @steepness(column))
