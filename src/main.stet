@@ -62,6 +62,14 @@ fn option_in_centimetres(metres: F64) -> Int {
 }
 
 fn draw(options: Options, take profile: Profile) -> Canvas {
+  // The method gets the depth and the rest just as they were asked for.
+  claim before chart.draw(drawn, _, width, height) {
+    drawn.depth == options.depth
+      and drawn.frequency == options.frequency
+      and drawn.profile == profile
+      and (width, height) == (options.width, options.height)
+  }
+
   site = Site(profile, option_in_centimetres(options.tx_height), options.frequency, options.depth)
   view = View.of(site, options.top.map(top => geometry.Y(option_in_centimetres(top))))
     else fail Failure.refused("--top must be above the lowest ground")

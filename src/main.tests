@@ -33,6 +33,14 @@ fn refusal(message: Str) -> CommandResult {
   CommandResult { exit_code: 2, stderr: "shadow: {message}\n" }
 }
 
+// In centimetres. A dome has edges at every level.
+const dome = List.filled_by(129, i => terrain.Height(i * (128 - i)))
+
+fn dome_picture(spacing: Spacing, depth: Depth, top: geometry.Y?) -> List<u8> {
+  site = Site(Profile(dome, spacing), 257, 433.92, depth)
+  chart.draw(site, View.of(site, top) else panic("there's air"), 40, 12).to_ppm()
+}
+
 test "a ridge casts a shadow" with scenarios {
   with_tool(() => {
     expect sketch("ridge -t 20 -f 900 -s 500") == [
@@ -57,6 +65,33 @@ test "at depth 0 there's no shadow" with scenarios {
       "OOOO########OOOO",
     ]
   })
+}
+
+test "each option reaches the picture" with scenarios {
+  (arguments, spacing, depth, top) = each(
+    ("", 1, 2, none),
+    ("-s 30", 30, 2, none),
+    ("--spacing 7 -d 0", 7, 0, none),
+    ("-s 30 -d 1", 30, 1, none),
+    ("-s 30 --depth 3", 30, 3, none),
+    ("-s 30 -d 4", 30, 4, none),
+    ("-s 30 -d 100", 30, 100, none),
+    ("-s 30 --top 61.5", 30, 2, some(6150)),
+  )
+  with_tool(() => {
+    write_file("dome", dome.map(height => "{geometry.metres(height)}").join("\n"))
+    expect run_command("dome -t 2.57 -f 433.92 --width 40 --height 12 -o p {arguments}")
+      == CommandResult {}
+    expect read_file_bytes("p") == dome_picture(spacing, depth, top)
+  })
+}
+
+// Otherwise the test above couldn't tell a wrong depth or spacing from the right one.
+test "the dome looks different at each depth and spacing" {
+  spacing = each(1, 30)
+  pictures = [0, 1, 2, 3, 4, 5, 100].map(depth => dome_picture(spacing, depth, none))
+  expect Set.of(pictures).size == 7
+  expect not pictures.has(dome_picture(spacing + 1, 2, none))
 }
 
 test "bad input is refused, and nothing is saved" with scenarios {
