@@ -42,6 +42,9 @@ Options is cli.Cli {
 type Failure = refused(Text) | write_failed(Text)
 
 fn check_destination(profile: Path?, out: Path?) {
+  claim if succeeds and out is none { Terminal.is_terminal(:output) returned false }
+  claim if succeeds and profile is not none and out is not none { io.is_same_file returned false }
+
   if out is none and Terminal.is_terminal(:output) {
     fail Failure.refused("a picture can't be shown here, so name a file with --out")
   }
@@ -77,6 +80,8 @@ fn draw(options: Options, take profile: Profile) -> Canvas {
 }
 
 fn run(options: Options) {
+  claim before io.save_or_print(_, _) { check_destination returned _ }
+
   check_destination(options.profile.path(), options.out?.path())
   picture = draw(options, read_profile(options.profile.path(), options.spacing))
   io.save_or_print(options.out?.path(), add => add(picture.to_ppm())) catch e {

@@ -1,5 +1,7 @@
 // These tests run the real main on a simulated machine.
-import server/scenarios { CommandResult, read_file, read_file_bytes, run_command, write_file }
+import server/scenarios {
+  CommandResult, read_file, read_file_bytes, run_command, start_command, write_file,
+}
 
 const ridge = "0\n0\n90\n0\n0\n"
 
@@ -98,6 +100,8 @@ test "bad input is refused, and nothing is saved" with scenarios {
   with_tool(() => {
     write_file("bad", "1\ntall\n")
     expect run_command("bad -t 1 -f 1 -o p") == refusal("line 2: expected one height in metres")
+    expect run_command("- -t 1 -f 1 -o p", input: "1\n\n-32768\n")
+      == refusal("line 3: a height must be from -10000 to 10000 metres")
     expect run_command("- -t 1 -f 1 -o p") == refusal("a profile needs at least two heights")
     expect run_command("x -t 1 -f 1 -o p") == refusal("\"x\": no such file or folder")
     expect run_command("ridge -t 1 -f 1 --top 0 -o p")
@@ -117,6 +121,13 @@ test "an option that's out of range is refused by name" with scenarios {
     ("-t 1 -f 1 -d -1", "--depth"),
     ("-t 1 -f 1 --top 1e9", "--top"),
     ("-t 1 -f 1 --width 0", "--width"),
+    ("-t 10000.01 -f 1", "--tx-height"),
+    ("-t 1 -f 0.0029", "--frequency"),
+    ("-t 1 -f 3000000.1", "--frequency"),
+    ("-t 1 -f 1 -s 1000001", "--spacing"),
+    ("-t 1 -f 1 -d 101", "--depth"),
+    ("-t 1 -f 1 --top 30000.01", "--top"),
+    ("-t 1 -f 1 --height 16385", "--height"),
   )
   with_tool(() => {
     result = run_command("ridge {arguments}")
@@ -129,5 +140,35 @@ test "the profile is never overwritten" with scenarios {
   with_tool(() => {
     expect run_command("ridge -t 1 -f 1 -o ./ridge") == refusal("--out would overwrite the profile")
     expect read_file("ridge") == ridge
+  })
+}
+
+test "the picture doesn't go to a terminal, but can be saved from one" with scenarios {
+  with_tool(() => {
+    expect run_command("ridge -t 1 -f 1 --width 2 --height 1", has_terminal: true)
+      == refusal("a picture can't be shown here, so name a file with --out")
+
+    expect run_command("ridge -t 1 -f 1 --width 2 --height 1 -o p", has_terminal: true)
+      == CommandResult {}
+    expect read_file_bytes("p")?.size == "P6\n2 1\n255\n".size + 6
+  })
+}
+
+test "the picture can be piped from a terminal" with scenarios {
+  with_tool(() => {
+    arguments = "ridge -t 1 -f 1 --width 2 --height 1"
+    piped = start_command(arguments, has_piped_output: true, has_terminal: true)
+    expect piped.wait_for_exit(1s) == 0
+    expect run_command("{arguments} -o p") == CommandResult {}
+    expect read_file_bytes("p") == piped.stdout_bytes()
+    expect piped.terminal_output() == ""
+  })
+}
+
+test "a picture that can't be saved is reported" with scenarios {
+  with_tool(() => {
+    result = run_command("ridge -t 1 -f 1 --width 2 --height 1 -o missing/p")
+    expect result.exit_code == 3 and result.stdout == ""
+    expect result.stderr.starts_with("shadow: couldn't write the picture: ")
   })
 }

@@ -27,6 +27,15 @@ cmp out saved.ppm
 [ "$(head -n 3 out | tr '\n' ' ')" = 'P6 1200 600 255 ' ]
 [ "$(wc -c < out)" -eq $((16 + 1200 * 600 * 3)) ]
 
+# The profile isn't overwritten through another of its names.
+ln -s ridge soft
+ln ridge hard
+for name in soft hard; do
+  expect_exit 2 "$PROGRAM" ridge -t 20 -f 900 -o "$name"
+  expect_text err 'would overwrite the profile'
+done
+[ "$(tr '\n' ' ' < ridge)" = '0 0 90 0 0 ' ]
+
 expect_exit 2 "$PROGRAM" missing -t 20 -f 900
 expect_text err 'no such file or folder'
 
