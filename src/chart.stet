@@ -48,14 +48,18 @@ fn Frame.draw_heights(self, edit canvas: Canvas, view: View) {
   for y in round_values(view.bottom, view.top, @rows / (24 * @dot)) {
     row = @row_of(y, view.bottom, view.top)
     number = "{metres(y)}"
-    label = if number.size <= 6 { "{number} m" } else { number }  // The margin holds 8 characters.
+
+    // The margin holds 8 characters, and a longer number would lose its minus sign.
+    if number.size > 8 { continue }
+    label = if number.size <= 6 { "{number} m" } else { number }
     canvas.fill(@left - 3 * @dot, row, 3 * @dot, 1, ink)
     @write(edit canvas, label, @left - (8 + font.width(label)) * @dot, row)
   }
 }
 
 fn Frame.draw_distances(self, edit canvas: Canvas, length: Int) {
-  for distance in round_values(0, length, @columns / (60 * @dot)) {
+  room = max(font.width("{length / 1000} km") + 13, 60)  // Labels stay more than a space apart.
+  for distance in round_values(0, length, @columns / (room * @dot)) {
     column = @left + min(distance * @columns / length, @columns - 1)
     label = if length < 2000 { "{distance} m" } else { "{F64(distance) / 1000.0} km" }
     canvas.fill(column, @bottom(), 1, 3 * @dot, ink)

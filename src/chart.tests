@@ -1,5 +1,6 @@
 import ./deygout { Depth, Mast, Megahertz }
 import ./geometry { Y }
+import ./labels
 import ./terrain { Height, Profile, Spacing }
 
 expect round_values(0, 12_000, 8) == [0, 2000, 4000, 6000, 8000, 10_000, 12_000]
@@ -55,4 +56,140 @@ test "the mast, the ticks and the legend line up with the section" {
   expect canvas.get(56, 20 + 100) == ink           // 0 m
   expect canvas.get(58 + 376 * 2 / 5, 182) == ink  // 400 m
   expect canvas.get(444, 20 + 40) == Pixel.of(Scale.of(site).color(75.0))
+}
+
+// The rest of these tests read the labels back out of the pixels.
+
+fn blank(width: Side, height: Side) -> (Canvas, Frame) {
+  (Canvas(width, height, (_, _) => paper), Frame.of(width, height) else panic("it has margins"))
+}
+
+// Each tick under the section, as its column in the section and the label that's centered on it.
+fn distance_ticks(canvas: Canvas, frame: Frame) -> List<(Int, Text)> {
+  found = labels.on_row(canvas, frame.bottom() + 9 * frame.dot, 0, canvas.width, frame.dot, ink)
+  columns = List
+    .filled_by(frame.columns, column => column)
+    .filter(column => canvas.get(frame.left + column, frame.bottom()) == ink)
+  expect found.size == columns.size
+  List.filled_by(columns.size, i => {
+    expect (found[i].left + found[i].right) / 2 == frame.left + columns[i]
+    (columns[i], found[i].text)
+  })
+}
+
+// Each tick in a column of the picture, as its row in the section and the label that's level with
+// it.
+fn side_ticks(canvas: Canvas, frame: Frame, column: Int, from: Int, to: Int) -> List<(Int, Text)> {
+  List
+    .filled_by(frame.rows, row => row)
+    .filter(row => canvas.get(column, frame.top + row) == ink)
+    .map(row => {
+      found = labels.on_row(canvas, frame.top + row, from, to, frame.dot, ink)
+      (row, found.map(label => label.text).join("|"))
+    })
+}
+
+fn height_ticks(canvas: Canvas, frame: Frame) -> List<(Int, Text)> {
+  side_ticks(canvas, frame, frame.left - 3 * frame.dot, 0, frame.left - 8 * frame.dot)
+}
+
+fn legend_ticks(canvas: Canvas, frame: Frame) -> List<(Int, Text)> {
+  side_ticks(canvas, frame, frame.right() + 15 * frame.dot, frame.right(), canvas.width)
+}
+
+fn number(text: Str) -> F64 { text.to_float() else panic("{text} isn't a number") }
+
+// The section is 376 columns by 162 rows, and a row is a metre.
+test "what the labels of a whole picture say" {
+  site = Site(Profile([2000, 0, 0], 6000), 3050, 433.92, 3)
+  canvas = draw(site, View { bottom: -6200, top: 10_000 }, 480, 200)
+  frame = Frame.of(480, 200) else panic("it has margins")
+  expect labels.on_row(canvas, 9, 0, 480, 1, ink).map(label => label.text)
+    == ["433.92 MHz, mast 30.5 m, depth 3", "dBµV/m at 1 W EIRP"]
+  expect distance_ticks(canvas, frame) == [
+    (0, "0 km"),
+    (62, "2 km"),
+    (125, "4 km"),
+    (188, "6 km"),
+    (250, "8 km"),
+    (313, "10 km"),
+    (375, "12 km"),
+  ]
+
+  // The antenna covers the tick at 50 m.
+  expect height_ticks(canvas, frame) == [(0, "100 m"), (100, "0 m"), (150, "-50 m")]
+  expect legend_ticks(canvas, frame).map(tick => tick.1).join(" ")
+    == "80 70 60 50 40 30 20 10 0 -10 -20"
+}
+
+fn expect_true_distances(length: Int, width: Side, height: Side) {
+  var (canvas, frame) = blank(width, height)
+  frame.draw_distances(edit canvas, length)
+  ticks = distance_ticks(canvas, frame)
+  expect ticks.size >= 2
+  for (column, label) in ticks {
+    (digits, unit) = label.cut(' ')
+    expect unit == if length < 2000 { "m" } else { "km" }
+    distance = number(digits) * if unit == "km" { 1000.0 } else { 1.0 }
+    expect (distance / F64(length) * F64(frame.columns)).is_near(F64(column) + 0.5, 0.501)
+  }
+}
+
+test "each distance is labeled where it is" (spacing: Spacing, steps: Spacing) {
+  expect_true_distances(spacing * steps, 480, 200)
+}
+
+test "distances at the ends of the range, and where the unit changes" {
+  (width, height) = each((480, 200), (1200, 600))
+  expect_true_distances(each(1, 1999, 2000, 2500, 12_000_000_000, 1_000_000_000_000), width, height)
+}
+
+fn expect_true_heights(view: View, width: Side, height: Side) {
+  var (canvas, frame) = blank(width, height)
+  frame.draw_heights(edit canvas, view)
+  ticks = height_ticks(canvas, frame)
+  expect not ticks.is_empty()
+  for (row, label) in ticks {
+    drop = F64(view.top) - 100.0 * number(label.trim_suffix(" m"))
+    expect (drop / F64(view.top - view.bottom) * F64(frame.rows)).is_near(F64(row) + 0.5, 0.501)
+  }
+}
+
+fn view_above(ground: Height, top: Y?) -> View? {
+  View.of(Site(Profile([ground, ground], 1), 0, 900.0, 2), top)
+}
+
+test "each height is labeled where it is" (ground: Height, top: Y?) {
+  expect_true_heights(view_above(ground, top) else return, 480, 200)
+}
+
+test "heights at the ends of the range" {
+  (width, height) = each((480, 200), (1200, 600))
+  (ground, top) = each((-1_000_000, -999_999), (-1_000_000, 3_000_000), (1_000_000, 1_000_001))
+  expect_true_heights(view_above(ground, top) else panic("there's air"), width, height)
+}
+
+// This is what a planner does with the picture. The pixel's middle is 9,002 m out and 10 m up, and
+// so is 9,002 m from the antenna, where a watt gives 55.7 dBµV/m. The ridge is 140 m above that
+// path, so v is 4.2 and the loss is 25.3 dB.
+test "a color that's looked up in the legend gives the field that's worked out by hand" {
+  (depth, field) = each((0, 55.7), (1, 30.4))
+  heights: List<Height> = [0, 0, 0, 0, 0, 15_000, 0, 0, 0, 0, 0]
+  site = Site(Profile(heights, 1000), 1000, 299.792458, depth)
+  canvas = draw(site, View { bottom: -5150, top: 31_050 }, 480, 400)
+  frame = Frame.of(480, 400) else panic("it has margins")
+  seen = canvas.get(frame.left + 338, frame.top + 300)
+  row = List
+      .filled_by(frame.rows, row => canvas.get(frame.right() + 10, frame.top + row))
+      .find_min_by(key => difference(key, seen))
+    else panic("the legend has rows")
+  ticks = legend_ticks(canvas, frame)
+  below = ticks.partition_point(tick => tick.0 <= row)
+  (upper, lower) = (ticks[below - 1], ticks[below])
+  share = F64(row - upper.0) / F64(lower.0 - upper.0)
+  expect (number(upper.1) + share * (number(lower.1) - number(upper.1))).is_near(field, 0.3)
+}
+
+fn difference(a: Pixel, b: Pixel) -> Int {
+  (Int(a.red) - b.red).abs() + (Int(a.green) - b.green).abs() + (Int(a.blue) - b.blue).abs()
 }
