@@ -20,3 +20,25 @@ test "text is drawn dot by dot" {
     ".........#.",
   ]
 }
+
+// The tests that read labels use this same font, so they wouldn't notice a 6 that looked like a 9.
+test "each digit looks like itself" {
+  text = "0123456789.-"
+  var canvas = Canvas(width(text), height, (_, _) => black)
+  draw(edit canvas, text, 0, 0, 1, Pixel.of(white))
+  rows = List.filled_by(height, row => {
+    List
+      .filled_by(canvas.width, column => if canvas.get(column, row).red > 0 { "#" } else { "." })
+      .join("")
+  })
+
+  expect rows == [
+    ".###....#....###...###.....#..#####...##..#####..###...###.............",
+    "#...#..##...#...#.#...#...##..#......#........#.#...#.#...#............",
+    "#...#...#.......#.....#..#.#..####..#........#..#...#.#...#............",
+    "#...#...#......#....##..#..#......#.####....#....###...####........###.",
+    "#...#...#.....#.......#.#####.....#.#...#..#....#...#.....#............",
+    "#...#...#....#....#...#....#..#...#.#...#..#....#...#....#...##........",
+    ".###...###..#####..###.....#...###...###...#.....###...##....##........",
+  ]
+}
