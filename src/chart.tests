@@ -58,6 +58,13 @@ test "the mast, the ticks and the legend line up with the section" {
   expect canvas.get(444, 20 + 40) == Pixel.of(Scale.of(site).color(75.0))
 }
 
+test "an antenna that's above the top isn't drawn" {
+  site = Site(Profile([2000, 0], 1000), 8100, 900.0, 2)
+  canvas = draw(site, View { bottom: -6200, top: 10_000 }, 480, 200)
+  expect canvas.get(57, 20) == mast_ink
+  for row in 0..200 { expect canvas.get(56, row) != mast_ink }
+}
+
 // The rest of these tests read the labels back out of the pixels.
 
 fn blank(width: Side, height: Side) -> (Canvas, Frame) {

@@ -48,6 +48,13 @@ test "one watt gives 74.77 dBµV/m at a kilometre, less the loss" {
   expect site.field_strength(site.antenna, 0).is_near(134.7712, 0.0001)
 }
 
+test "within a wavelength of the antenna, the field is that at one wavelength" {
+  site = Site(Profile([0, 0], 1000), 0, 2.99792458, 2)  // The wavelength is 100 m.
+  expect site.field_strength(Point { x: each(0, 50_000, 100_000), y: 0 }, 0)
+    .is_near(94.7712, 0.0001)
+  expect site.field_strength(Point { x: 200_000, y: 0 }, 0).is_near(88.7506, 0.0001)
+}
+
 // Their parameters differ by a part in 10^16, and the frequency puts them where a loss rounds up.
 test "of two edges that nearly tie, the one that blocks more doesn't cost less" {
   site = Site(Profile([0, 0], 10_000), 0, each(739.639776368784, 781.610080674489), 1)

@@ -15,6 +15,8 @@ test "the tallest view fits" {
   expect View.of(site_of([1_000_000, -1_000_000], 1_000_000), none)?.top == 3_000_000
 }
 
+test "level ground has 10 m of sky" { expect View.of(site_of([500, 500], 0), none)?.top == 1500 }
+
 test "a chosen top has to show some air" {
   site = site_of([5000, 1000, 9000], 0)
   expect View.of(site, 1000) is none
@@ -23,6 +25,24 @@ test "a chosen top has to show some air" {
 
 test "the scale is in round numbers" {
   expect Scale.of(site_of([0, 0], 0)) == Scale { weakest: 0, strongest: 100 }
+}
+
+test "the scale depends only on the profile's length" (
+  heights: [terrain.Height; 3],
+  mast: Mast,
+  frequency: deygout.Megahertz,
+  depth: deygout.Depth,
+) {
+  site = Site(Profile(copy heights[..], 6000), mast, frequency, depth)
+  expect Scale.of(site) == Scale { weakest: -20, strongest: 80 }
+}
+
+// A row is a metre, and the ground climbs two of them in each column.
+test "terrain is shaded by its depth and its slope, in pixels" {
+  (site, view) = (site_of([0, 2000], 0), View { bottom: 0, top: 2000 })
+  section = Section { site, view, scale: Scale.of(site), columns: 10, rows: 20 }
+  expect section.color(5, 9) == palette.terrain(0.5, 2)
+  expect section.color(5, 19) == palette.terrain(10.5, 2)
 }
 
 test "a pixel is green just when its middle is below the ground" (heights: Heights, mast: Mast) {

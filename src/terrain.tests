@@ -18,6 +18,7 @@ test "a profile has from two to a million and one heights" {
 test "the longest profile" {
   expect parse("0\n".repeat(1_000_001)).size == 1_000_001
   expect parse("0\n".repeat(1_000_002)) fails :too_long
+  expect ProfileError.too_long.message() == "a profile can have at most 1,000,001 heights"
 }
 
 test "heights that are written out read back the same" (heights: Heights) {
