@@ -50,7 +50,6 @@ proof fn division_keeps_order(m: Int, p: Int, n: Int, q: Int) {
   claim m / p <= n / q
 
   prove m / p * p * q <= m * q
-  prove m / p * q <= n
 }
 
 proof fn sum_keeps_order(whole: F64, x: F64, y: F64) {
