@@ -9,6 +9,8 @@
 - **Is the earth curved?** The spec doesn't say so, so heights are taken as they're given. The bulge
   would be about 6 m in the middle of a 20 km path, and 37 m on one of 50 km.
 - **Does "whole-metre spacing" mean one metre?** It's read as any whole number, and 1 by default.
+- **Should `--out` refuse a terminal?** One that's named, as in `--out /dev/tty` or `--out /dev/stdout`,
+  is written to, since that was asked for. Only standard output with no `--out` is refused.
 
 ## Rules that must always hold
 1. The main edge of a path lies strictly between the path's two ends.
@@ -16,6 +18,8 @@
 3. No branch of the method goes deeper than the depth that I asked for, and no edge counts twice.
 4. An edge that blocks more never costs less, and no edge ever adds signal.
 5. A point below the ground is drawn as terrain and is never given a loss. Every other point gets one.
+6. A point's loss is the sum of the method's edges, on both sides of each main edge.
+7. At a depth of 1 or more, a point never loses less than any one ridge before it would cost.
 
 ## Other rules
 - A path whose main edge has no loss (a parameter of about -0.78 or less) is clear, and isn't split.
@@ -26,7 +30,9 @@
 - The colors span 100 dB, and depend only on the profile's length. A field beyond either end of the
   legend has that end's color.
 - A picture that's under 480 pixels wide or 200 high is just the section, with no axes or legend.
-- The picture isn't written to a terminal, or over the profile that's named.
+- A height whose label wouldn't fit in the margin, such as -10000.01, gets no tick.
+- Without `--out`, the picture isn't written to a terminal. It's never written over the profile
+  that's named.
 - `--top` has to be above the lowest ground, and at most 30,000 m.
 - So that the exact comparison fits in 128 bits, a profile has 2 to 1,000,001 heights, each within
   10,000 m of sea level, and the antenna is 0 to 10,000 m above the ground.

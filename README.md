@@ -28,19 +28,39 @@ rounded crest counts as several edges, of up to about 6 dB extra each, so compar
 It exits with 2 if it refuses an option or the profile, and with 3 if it can't write the picture.
 
 ## What's proved
-- A path's main edge is a sample strictly between the path's ends, and one is found whenever there
-  is such a sample. No other sample between them has a larger Fresnel parameter. That comparison is
-  exact, with no rounding.
-- The recursion ends, and no branch goes past the depth: there are at most 2^depth - 1 edges. None
-  counts twice, and within the depth a path's main edge is only left out if it has no loss.
-- One edge's loss never decreases as its Fresnel parameter grows. It's never negative, and nor is a
-  point's total.
+- A path's main edge is a sample of the profile that's strictly between the path's ends, and one is
+  found whenever there is such a sample. No other sample between them has a larger Fresnel
+  parameter, and a tie goes to the one nearest the transmitter. That comparison is exact.
+- A point's loss is the sum over just the edges that Deygout's method names: the main edge, and then
+  those of the paths on either side of it, down to the depth. A path is only left unsplit sooner if
+  it has no sample between its ends, or its main edge has no loss. There are at most 2^depth - 1
+  edges, and none counts twice.
+- An edge with a larger Fresnel parameter never has a smaller loss, even after rounding, and even if
+  the two are on different paths. No edge's loss is negative, and nor is a point's total.
+- At a depth of 1 or more, no ridge is overlooked. A point loses at least what any one sample before
+  it would cost by itself, and at least 6 dB if that sample reaches the line of sight.
 - A point gets a loss if and only if it isn't below the ground, which runs straight between samples.
+  Each pixel of the section stands for its middle, to the nearest centimetre of height and
+  500,000th of the length. It has the terrain's color if that point is below the ground, and
+  otherwise the color of the field there.
+- Working out a point's loss always ends, and can't overflow or panic, given enough stack and memory.
+- The section reaches below the lowest ground. It ends at the chosen top, or else above the highest
+  ground and the antenna.
+- The depth, the frequency and the picture's size are used just as they were read.
+- Without `--out`, no picture is written unless the system says that the output isn't a terminal.
+
+The proofs stop at the section's colors. Apart from the one about ending, they cover the calls that
+return, so they don't rule out a panic in reading, setting up or drawing.
 
 ## What's only tested
-- The size of the Fresnel parameter, of each loss and of the field strength, and that the right
-  edges are added up. These are compared with cases worked by hand, and the loss with a plain
-  version of the method over random hills.
-- That each pixel stands for the right point, and is drawn as terrain just when that point is below
-  the ground. So are the colors, the axes and the PPM file.
-- Reading the profile and the options. Their ranges are checked as they're read.
+- The size of the Fresnel parameter, of each edge's loss and of the field strength. The proofs give
+  only their order and the bounds above, and share the code that works them out. They're compared
+  with cases worked by hand, and the loss with a plain version of the method over random hills.
+- That terrain is green and no field is, and that a color that's looked up in the legend gives the
+  field.
+- Putting the section into the picture, the mast and the PPM file. The labels are read back out of
+  the pixels, and compared with where they stand.
+- Reading the profile and the options, their defaults, and passing on the spacing, the antenna's
+  height and the top. Their ranges are checked at run time, as they're read.
+- That the profile isn't overwritten, the messages and the exit codes.
+- That the longest profile, and numbers at their limits, are drawn without running out of stack.
