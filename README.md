@@ -46,7 +46,7 @@ It exits with 2 if it refuses an option or the profile, and with 3 if it can't w
 - Working out a point's loss always ends, and can't overflow or panic, given enough stack and memory.
 - The section reaches below the lowest ground. It ends at the chosen top, or else above the highest
   ground and the antenna.
-- The depth, the frequency and the picture's size are used just as they were read.
+- The command's `draw` hands the chart the depth, frequency and size that are in its options.
 - Without `--out`, no picture is written unless the system says that the output isn't a terminal.
 
 The proofs stop at the section's colors. Apart from the one about ending, they cover the calls that
@@ -60,7 +60,7 @@ return, so they don't rule out a panic in reading, setting up or drawing.
   field.
 - Putting the section into the picture, the mast and the PPM file. The labels are read back out of
   the pixels, and compared with where they stand.
-- Reading the profile and the options, their defaults, and passing on the spacing, the antenna's
-  height and the top. Their ranges are checked at run time, as they're read.
+- Reading the profile and the options, their defaults, and that each option has its effect on
+  the picture. Their ranges are checked at run time, as they're read.
 - That the profile isn't overwritten, the messages and the exit codes.
 - That the longest profile, and numbers at their limits, are drawn without running out of stack.

@@ -81,6 +81,9 @@ fn draw(options: Options, take profile: Profile) -> Canvas {
 
 fn run(options: Options) {
   claim before io.save_or_print(_, _) { check_destination returned _ }
+  claim before io.save_or_print(out, _) {
+    if out is none { Terminal.is_terminal(:output) returned false }
+  }
 
   check_destination(options.profile.path(), options.out?.path())
   picture = draw(options, read_profile(options.profile.path(), options.spacing))
