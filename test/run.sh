@@ -42,5 +42,9 @@ expect_text err 'no such file or folder'
 expect_exit 3 "$PROGRAM" ridge -t 20 -f 900 -o missing/out.ppm
 expect_text err "couldn't write the picture"
 
+ln -s loop loop
+expect_exit 3 "$PROGRAM" ridge -t 20 -f 900 -o loop
+expect_text err "couldn't write the picture"
+
 expect_exit 0 "$PROGRAM" --help
 expect_text out usage
