@@ -39,12 +39,17 @@ done
 expect_exit 2 "$PROGRAM" missing -t 20 -f 900
 expect_text err 'no such file or folder'
 
-expect_exit 3 "$PROGRAM" ridge -t 20 -f 900 -o missing/out.ppm
-expect_text err "couldn't write the picture"
-
+# Whatever is wrong with a name, the exit code tells whether it's the profile's or the picture's.
+mkdir folder
 ln -s loop loop
-expect_exit 3 "$PROGRAM" ridge -t 20 -f 900 -o loop
-expect_text err "couldn't write the picture"
+ln -s missing/file dangling
+for name in missing/file ridge/file folder loop loop/file dangling "$(printf '%0300d' 0)"; do
+  expect_exit 2 "$PROGRAM" "$name" -t 20 -f 900 -o saved.ppm
+  for profile in ridge -; do
+    expect_exit 3 "$PROGRAM" "$profile" -t 20 -f 900 -o "$name" < ridge
+    expect_text err "couldn't write the picture"
+  done
+done
 
 expect_exit 0 "$PROGRAM" --help
 expect_text out usage
