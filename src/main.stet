@@ -41,17 +41,32 @@ Options is cli.Cli {
 // Each case holds the message for the user.
 type Failure = refused(Text) | write_failed(Text)
 
+fn write_failure(error: io.Error) -> Failure {
+  :write_failed("couldn't write the picture: {error}")
+}
+
 fn check_destination(profile: Path?, out: Path?) {
   claim if succeeds and out is none { Terminal.is_terminal(:output) returned false }
-  claim if succeeds and profile is not none and out is not none { io.is_same_file returned false }
+  claim if succeeds and profile is some(source) and out is some(destination) {
+    any io.stat(from) returned input {
+      any io.stat(to) returned output {
+        identical((from, to), (source, destination)) and not would_overwrite(input, output)
+      }
+    }
+  }
 
   if out is none and Terminal.is_terminal(:output) {
     fail Failure.refused("a picture can't be shown here, so name a file with --out")
   }
 
-  (some(input), some(output)) = (profile, out) else return
-  is_same = io.is_same_file(input, output) catch e { fail Failure.refused("{e}") }
-  if is_same { fail Failure.refused("--out would overwrite the profile") }
+  (some(source), some(destination)) = (profile, out) else return
+  input = io.stat(source) catch e { fail Failure.refused("{e}") }
+  output = io.stat(destination) catch e { fail write_failure(e) }
+  if would_overwrite(input, output) { fail Failure.refused("--out would overwrite the profile") }
+}
+
+fn would_overwrite(input: io.Stat?, output: io.Stat?) -> Bool {
+  input is some(profile) and output is some(picture) and profile.is_same_file(picture)
 }
 
 fn read_profile(path: Path?, spacing: Spacing) -> Profile {
@@ -88,7 +103,7 @@ fn run(options: Options) {
   check_destination(options.profile.path(), options.out?.path())
   picture = draw(options, read_profile(options.profile.path(), options.spacing))
   io.save_or_print(options.out?.path(), add => add(picture.to_ppm())) catch e {
-    fail Failure.write_failed("couldn't write the picture: {e}")
+    fail write_failure(e)
   }
 }
 
