@@ -34,6 +34,7 @@ for name in soft hard; do
   expect_exit 2 "$PROGRAM" ridge -t 20 -f 900 -o "$name"
   expect_text err 'would overwrite the profile'
 done
+expect_exit 2 "$PROGRAM" - -t 20 -f 900 -o ridge < ridge
 [ "$(tr '\n' ' ' < ridge)" = '0 0 90 0 0 ' ]
 
 expect_exit 2 "$PROGRAM" missing -t 20 -f 900
