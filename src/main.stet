@@ -45,6 +45,10 @@ fn write_failure(error: io.Error) -> Failure {
   :write_failed("couldn't write the picture: {error}")
 }
 
+// A standard stream may be redirected to a file, which these names then lead to.
+fn source_name(profile: Path?) -> Path { profile else "/dev/stdin" }
+fn destination_name(out: Path?) -> Path { out else "/dev/stdout" }
+
 fn check_destination(profile: Path?, out: Path?) {
   claim if succeeds and out is none { Terminal.is_terminal(:output) returned false }
   claim if succeeds and profile is some(source) and out is some(destination) {
@@ -98,6 +102,19 @@ fn run(options: Options) {
   claim before io.save_or_print(_, _) { check_destination returned _ }
   claim before io.save_or_print(out, _) {
     if out is none { Terminal.is_terminal(:output) returned false }
+  }
+
+  // The picture never goes to the file that the profile came from, even by a standard stream.
+  claim before io.save_or_print(out, _) {
+    any io.stat(from) returned input {
+      any io.stat(to) returned output {
+        identical(from, source_name(options.profile.path()))
+          and identical(to, destination_name(out))
+          and if (input, output) is (some(profile), some(picture)) and profile.kind is :file {
+            (profile.device, profile.inode) != (picture.device, picture.inode)
+          }
+      }
+    }
   }
 
   check_destination(options.profile.path(), options.out?.path())

@@ -27,15 +27,27 @@ cmp out saved.ppm
 [ "$(head -n 3 out | tr '\n' ' ')" = 'P6 1200 600 255 ' ]
 [ "$(wc -c < out)" -eq $((16 + 1200 * 600 * 3)) ]
 
-# The profile isn't overwritten through another of its names.
+# However the profile is read, and however the picture would reach that file, it's left as it was.
 ln -s ridge soft
 ln ridge hard
-for name in soft hard; do
-  expect_exit 2 "$PROGRAM" ridge -t 20 -f 900 -o "$name"
-  expect_text err 'would overwrite the profile'
+for profile in ridge soft hard '- < ridge' '- <> hard' '/dev/stdin < ridge'; do
+  draw="\"\$PROGRAM\" $profile -t 20 -f 900 --width 2 --height 1"
+  for route in '-o ' '>> ' '1<> ' '-o /dev/stdout >> '; do
+    for name in ridge soft hard; do
+      expect_exit 2 sh -c "$draw $route$name"
+      expect_text err 'would overwrite the profile'
+      [ "$(tr '\n' ' ' < ridge)" = '0 0 90 0 0 ' ]
+    done
+
+    : > other
+    expect_exit 0 sh -c "$draw ${route}other"
+    [ "$(wc -c < other)" -eq 17 ]
+  done
 done
-expect_exit 2 "$PROGRAM" - -t 20 -f 900 -o ridge < ridge
-[ "$(tr '\n' ' ' < ridge)" = '0 0 90 0 0 ' ]
+
+# A device or a socket may be both input and output, since it holds nothing to lose.
+expect_exit 2 sh -c '"$PROGRAM" - -t 20 -f 900 < /dev/null > /dev/null'
+expect_text err 'at least two heights'
 
 expect_exit 2 "$PROGRAM" missing -t 20 -f 900
 expect_text err 'no such file or folder'
