@@ -31,8 +31,9 @@
   legend has that end's color.
 - A picture that's under 480 pixels wide or 200 high is just the section, with no axes or legend.
 - A height whose label wouldn't fit in the margin, such as -10000.01, gets no tick.
-- Without `--out`, the picture isn't written to a terminal. It's never written over the profile
-  that's named.
+- Without `--out`, the picture isn't written to a terminal.
+- The picture never goes to the profile's file, even if standard input or output is redirected to it.
+  Behind a pipe, as in `cat hills | shadow - --out hills`, that file can't be known.
 - `--top` has to be above the lowest ground, and at most 30,000 m.
 - So that the exact comparison fits in 128 bits, a profile has 2 to 1,000,001 heights, each within
   10,000 m of sea level, and the antenna is 0 to 10,000 m above the ground.

@@ -48,6 +48,7 @@ It exits with 2 if it refuses an option or the profile, and with 3 if it can't w
   ground and the antenna.
 - The command's `draw` hands the chart the depth, frequency and size that are in its options.
 - Without `--out`, no picture is written unless the system says that the output isn't a terminal.
+- No picture is written if the system says, at the start, that the output is the profile's file.
 
 The proofs stop at the section's colors. Apart from the one about ending, they cover the calls that
 return, so they don't rule out a panic in reading, setting up or drawing.
@@ -62,5 +63,5 @@ return, so they don't rule out a panic in reading, setting up or drawing.
   the pixels, and compared with where they stand.
 - Reading the profile and the options, their defaults, and that each option has its effect on
   the picture. Their ranges are checked at run time, as they're read.
-- That the profile isn't overwritten, the messages and the exit codes.
+- That the profile's file is recognized behind a link or a redirection, the messages and the exit codes.
 - That the longest profile, and numbers at their limits, are drawn without running out of stack.

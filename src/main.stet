@@ -51,26 +51,19 @@ fn destination_name(out: Path?) -> Path { out else "/dev/stdout" }
 
 fn check_destination(profile: Path?, out: Path?) {
   claim if succeeds and out is none { Terminal.is_terminal(:output) returned false }
-  claim if succeeds and profile is some(source) and out is some(destination) {
-    any io.stat(from) returned input {
-      any io.stat(to) returned output {
-        identical((from, to), (source, destination)) and not would_overwrite(input, output)
-      }
-    }
-  }
 
   if out is none and Terminal.is_terminal(:output) {
     fail Failure.refused("a picture can't be shown here, so name a file with --out")
   }
 
-  (some(source), some(destination)) = (profile, out) else return
-  input = io.stat(source) catch e { fail Failure.refused("{e}") }
-  output = io.stat(destination) catch e { fail write_failure(e) }
-  if would_overwrite(input, output) { fail Failure.refused("--out would overwrite the profile") }
-}
+  input = io.stat(source_name(profile)) catch e { fail Failure.refused("{e}") }
+  output = io.stat(destination_name(out)) catch e { fail write_failure(e) }
+  (some(source), some(destination)) = (input, output) else return
 
-fn would_overwrite(input: io.Stat?, output: io.Stat?) -> Bool {
-  input is some(profile) and output is some(picture) and profile.is_same_file(picture)
+  // A terminal or a socket may be both, and holds nothing to lose.
+  if source.kind is :file and source.is_same_file(destination) {
+    fail Failure.refused("the picture would overwrite the profile")
+  }
 }
 
 fn read_profile(path: Path?, spacing: Spacing) -> Profile {

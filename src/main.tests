@@ -138,7 +138,8 @@ test "an option that's out of range is refused by name" with scenarios {
 
 test "the profile is never overwritten" with scenarios {
   with_tool(() => {
-    expect run_command("ridge -t 1 -f 1 -o ./ridge") == refusal("--out would overwrite the profile")
+    expect run_command("ridge -t 1 -f 1 -o ./ridge")
+      == refusal("the picture would overwrite the profile")
     expect read_file("ridge") == ridge
   })
 }
