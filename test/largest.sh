@@ -12,3 +12,10 @@ printf '10000\n-10000\n10000\n-10000\n10000\n' > steep
 "$PROGRAM" steep -t 0 -f 0.003 -s 1000000 -d 100 --width 480 --height 16384 -o tall.ppm
 "$PROGRAM" steep -t 0 -f 1 --top -9999.99 --width 1 --height 1 -o dot.ppm
 [ "$(wc -c < dot.ppm)" -eq 14 ]
+
+# A profile that's too long is refused without being read to its end, which may not fit in memory.
+code=0
+{ yes 0 | head -n 3000000 && : > all_read; } | "$PROGRAM" - -t 1 -f 1 -o p 2> err || code=$?
+[ "$code" -eq 2 ]
+grep -q 'at most 1,000,001 heights' err
+[ ! -e all_read ] || { echo 'it read on past the limit'; exit 1; }
