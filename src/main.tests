@@ -110,6 +110,21 @@ test "bad input is refused, and nothing is saved" with scenarios {
   })
 }
 
+// The input is left open, so a command that held on to it until its end would never answer.
+test "a bad line is refused as soon as it's read" (heights: List<terrain.Height>) with scenarios {
+  (line, problem) = each(
+    ("431000 5620000 87.5", "expected one height in metres"),
+    ("-32768", "a height must be from -10000 to 10000 metres"),
+  )
+  with_tool(() => {
+    command = start_command("- -t 1 -f 1 -o p")
+    for height in heights { command.type_text("{geometry.metres(height)}\n") }
+    command.type_text("{line}\n")
+    expect command.wait_for_exit(1s) == 2
+    expect command.stderr() == "shadow: line {heights.size + 1}: {problem}\n"
+  })
+}
+
 test "an option that's out of range is refused by name" with scenarios {
   (arguments, option) = each(
     ("-t -1 -f 1", "--tx-height"),
