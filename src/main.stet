@@ -67,8 +67,17 @@ fn check_destination(profile: Path?, out: Path?) {
 }
 
 fn read_profile(path: Path?, spacing: Spacing) -> Profile {
-  bytes = io.reader_or_stdin(path).read_all() catch e { fail Failure.refused("{e}") }
-  heights = terrain.parse(bytes.utf8_lossy()) catch e { fail Failure.refused(e.message()) }
+  heights = {
+    var parser = terrain.Parser.new()
+    io.reader_or_stdin(path).each_line(line => parser.add(line))
+    parser.finish()
+  } catch e {
+    fail Failure.refused(match e {
+      terrain.ProfileError(problem) => problem.message()
+      io.Error(error) => "{error}"
+    })
+  }
+
   Profile(heights, spacing)
 }
 

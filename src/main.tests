@@ -96,6 +96,13 @@ test "the dome looks different at each depth and spacing" {
   expect not pictures.has(dome_picture(spacing + 1, 2, none))
 }
 
+test "a byte-order mark, CR LF and a comment that isn't UTF-8 make no difference" with scenarios {
+  with_tool(() => {
+    write_file("windows", concat(["\u{feff}0\r\n0\r\n90 # H", [0xf6], "he\r\n0\r\n0"]))
+    expect sketch("windows -t 20 -f 900 -s 500") == sketch("ridge -t 20 -f 900 -s 500")
+  })
+}
+
 test "bad input is refused, and nothing is saved" with scenarios {
   with_tool(() => {
     write_file("bad", "1\ntall\n")

@@ -20,20 +20,26 @@ pub fn ProfileError.message(self) -> Text {
   }
 }
 
-// Reads one height in metres from each line. Blank lines, and whatever follows a #, are skipped.
-pub fn parse(text: Str) -> Heights {
-  var heights = List<Height>()
-  for index, line in text.trim_prefix("\u{feff}").lines() {
-    word = line.cut('#').0.trim()
-    if word.is_empty() { continue }
-    number = word.to_float() else fail ProfileError.not_a_height(index + 1)
-    height = centimetres(number) else fail ProfileError.out_of_range(index + 1)
-    heights.push(Height.of(height) else fail ProfileError.out_of_range(index + 1))
-    if heights.size > max_samples { fail ProfileError.too_long }
-  }
+// Takes a profile a line at a time, so that only its heights are kept, however long the input is.
+pub type Parser { heights: List<Height>, line_number: Int }
 
-  if heights.size < 2 { fail ProfileError.too_short }
-  heights
+pub fn Parser.new() -> Parser { Parser { heights: [], line_number: 0 } }
+
+// A line has one height in metres. Blank lines, and whatever follows a #, are skipped.
+pub fn Parser.add(edit self, line: [u8]) {
+  @line_number += 1
+  word = line.cut('#').0.trim()
+  if word.is_empty() { return }
+  number = word.to_float() else fail ProfileError.not_a_height(@line_number)
+  rounded = centimetres(number) else fail ProfileError.out_of_range(@line_number)
+  height = Height.of(rounded) else fail ProfileError.out_of_range(@line_number)
+  if @heights.size == max_samples { fail ProfileError.too_long }
+  @heights.push(height)
+}
+
+pub fn Parser.finish(take self) -> Heights {
+  if @heights.size < 2 { fail ProfileError.too_short }
+  @heights
 }
 
 // The ground runs straight from each sample to the next.

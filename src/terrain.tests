@@ -1,5 +1,11 @@
+fn parse(text: Str) -> Heights {
+  var parser = Parser.new()
+  for line in text.lines() { parser.add(line) }
+  parser.finish()
+}
+
 expect parse("12\n-3.5\n0.004\n1e3") == [1200, -350, 0, 100_000]
-expect parse("\u{feff}# A hill\r\n\r\n 1 # the mast\r\n2\r\n") == [100, 200]
+expect parse("# A hill\r\n\r\n 1 # the mast\r\n2\r\n") == [100, 200]
 expect parse("-10000\n10000") == [-1_000_000, 1_000_000]
 
 test "a line that isn't one height is refused, by its number" {
