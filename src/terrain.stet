@@ -48,7 +48,8 @@ pub type Profile {
   pub readonly spacing: Spacing,
   pub readonly stride: Stride,
 }
-  claim (@heights.size - 1) * @stride <= max_x
+  // A tick is at most a 500,000th of the length, however few the samples are.
+  claim 500_000 <= (@heights.size - 1) * @stride <= max_x
 
 type Stride = Int where 1 <= it <= max_x  // ticks from one sample to the next
 
