@@ -5,9 +5,19 @@
   largest Fresnel parameter, and a hill's shoulder can block a path without being a crest. The cost
   is that the main edge's own neighbors can be the next edges. The example's hills lose 6 to 10 dB
   more at depth 2 when they're sampled every metre than every 50 m, with a visible step where the
-  shadow begins. The spec names no correction for that, so there's none.
+  shadow begins. Level ground counts too. At 150 MHz, two antennas 30 m up and 9 km apart on a plain
+  lose 1 dB at depth 1, 13 dB at depth 2 and 49 dB at depth 5, with no ridge between them. The spec
+  names no correction for that, so there's none. The alternative is to split a path only if its main
+  edge reaches the line of sight, or to take only crests as further edges.
+- **Should a ridge that's thinner than a pixel be drawn?** A pixel shows the point at its middle, so
+  a wall of one sample in 12,000 casts its shadow but usually isn't seen. The alternative is to draw
+  each column's highest ground, which would paint some air as terrain.
+- **How is a gap in the heights marked?** `nan` and -32768 are refused. But a blank line or a
+  spreadsheet's `#N/A` is skipped with no warning, which moves all later ground one step nearer, and
+  -9999 is taken as a height. The alternative is to refuse those, and so some comments and spacing.
 - **Is the earth curved?** The spec doesn't say so, so heights are taken as they're given. The bulge
-  would be about 6 m in the middle of a 20 km path, and 37 m on one of 50 km.
+  would be about 6 m in the middle of a 20 km path, and 37 m on one of 50 km. There it can turn a
+  clear path at 6 GHz into one that loses 14 dB.
 - **Does "whole-metre spacing" mean one metre?** It's read as any whole number, and 1 by default.
 - **Should `--out` refuse a terminal?** One that's named, as in `--out /dev/tty` or `--out /dev/stdout`,
   is written to, since that was asked for. Only standard output with no `--out` is refused.

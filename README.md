@@ -23,7 +23,11 @@ A profile has one height in metres on each line, starting under the transmitter.
 
 The legend is in dBµV/m for 1 W EIRP, so add your own EIRP in dBW. Each edge's loss is the
 knife-edge approximation of ITU-R P.526. The earth is taken as flat. On a finely sampled profile a
-rounded crest counts as several edges, of up to about 6 dB extra each, so compare with `--depth 1`.
+rounded crest, or level ground close under the path, counts as several edges, of up to about 6 dB
+extra each, so compare with `--depth 1`.
+
+A picture usually takes a second or so. On a profile that's sampled every metre, a depth near 100 or
+an antenna at the foot of a long and perfectly straight slope takes far longer: 37 s for 50 km of it.
 
 It exits with 2 if it refuses an option or the profile, and with 3 if it can't write the picture.
 
@@ -63,5 +67,6 @@ return, so they don't rule out a panic in reading, setting up or drawing.
   the pixels, and compared with where they stand.
 - Reading the profile and the options, their defaults, and that each option has its effect on
   the picture. Their ranges are checked at run time, as they're read.
-- That the profile's file is recognized behind a link or a redirection, the messages and the exit codes.
+- That the profile's file is recognized behind a link or a redirection.
+- That reading stops at the first fault, the messages and the exit codes.
 - That the longest profile, and numbers at their limits, are drawn without running out of stack.
