@@ -41,6 +41,34 @@ test "a clear path has no loss, and a point in a ridge has no reading" {
   expect three_ridges(2).reading(Point { x: 500_000, y: 15_000 }) is :air(_)
 }
 
+// At the profile's far end, this many centimetres above sea level.
+fn far_reading(site: Site, y: geometry.Y) -> Reading {
+  site.reading(Point { x: site.profile.last_x(), y })
+}
+
+test "a plain under a clear path is charged once" {
+  plain = Profile(List.filled(91, Height(0)), 100)
+  expect far_reading(Site(plain, 3000, 150.0, each(1, 2, 5, 100)), 3000) == :air(100)
+}
+
+// The ridge is 20 m high at 500 m, and its feet are at 400 and 600 m.
+test "a sharp ridge is charged once, however finely it's sampled" {
+  spacing = each(100, 10, 1)
+  ridge = List.filled_by(1000 / spacing + 1, i => {
+    Height(max(2000 - 20 * (i * spacing - 500).abs(), 0))
+  })
+
+  site = Site(Profile(ridge, spacing), 1000, 150.0, each(1, 2, 3, 100))
+  expect far_reading(site, 1000) == :air(1133)
+}
+
+// The side path from the first ridge's crest passes 45 m above the second ridge's foot.
+test "a second ridge costs its full loss once it's above the side path, and nothing until then" {
+  (height, loss) = each((7000, 4216), (4501, 2941), (4500, 2337), (4499, 2337))
+  profile = Profile([4000, 0, 9000, 0, height, 0, 0], 1000)
+  expect far_reading(Site(profile, 2000, 900.0, 2), 0) == :air(loss)
+}
+
 test "one watt gives 74.77 dBµV/m at a kilometre, less the loss" {
   site = three_ridges(2)
   expect site.field_strength(Point { x: 100_000, y: 1000 }, 0).is_near(74.7712, 0.0001)

@@ -27,6 +27,20 @@ cmp out saved.ppm
 [ "$(head -n 3 out | tr '\n' ' ')" = 'P6 1200 600 255 ' ]
 [ "$(wc -c < out)" -eq $((16 + 1200 * 600 * 3)) ]
 
+# A plain, or one sharp ridge, has no edge for a second level to find.
+expect_same_at_depth_1() {
+  depth=$1
+  shift
+  expect_exit 0 "$PROGRAM" "$@" -f 150 -d 1 --width 400 --height 150 -o shallow.ppm
+  expect_exit 0 "$PROGRAM" "$@" -f 150 -d "$depth" --width 400 --height 150 -o deep.ppm
+  cmp shallow.ppm deep.ppm
+}
+
+yes 0 | head -n 91 > plain
+{ yes 0 | head -n 41; seq 2 2 20; seq 18 -2 2; yes 0 | head -n 41; } > sharp
+expect_same_at_depth_1 5 plain -s 100 -t 30
+expect_same_at_depth_1 3 sharp -s 10 -t 10
+
 # However the profile is read, and however the picture would reach that file, it's left as it was.
 ln -s ridge soft
 ln ridge hard
