@@ -155,6 +155,24 @@ pub proof fn no_ridge_is_overlooked(site: Site, receiver: Point, index: Int) {
   }
 }
 
+// The opposite harm would be to condemn a good link, by charging the same ground at each level. So
+// if no ground rises above the line of sight, every depth gives what the main edge costs by itself.
+pub proof fn depth_adds_nothing_in_plain_sight(site: Site, other: Site, receiver: Point) {
+  require site.depth >= 1, other.depth >= 1
+  require site.profile == other.profile, site.antenna == other.antenna
+  require identical(site.frequency, other.frequency)
+
+  spec ray = Ray { from: site.antenna, to: receiver }
+
+  require every i, height in site.profile.heights {
+    if 0 < i * site.profile.stride < receiver.x {
+      not is_above(ray, Point { x: i * site.profile.stride, y: height })
+    }
+  }
+
+  claim site.reading(receiver) == other.reading(receiver)
+}
+
 // In dBµV/m, this many metres from an antenna that radiates one watt evenly in all directions.
 pub fn free_space_field(distance: F64) -> F64 { 20.0 * (F64(30).sqrt() * 1e6 / distance).log10() }
 
@@ -167,6 +185,12 @@ pub fn Site.field_strength(self, point: Point, loss: Int) -> F64 {
 
 // The rest of this file is the method as SPEC.md gives it, which the code is proved against. It
 // shares only `edge_loss` with the code, and tries every sample in place of the search.
+
+// The point is higher than the straight line between the ray's ends.
+spec fn is_above(ray: Ray, point: Point) -> Bool {
+  (d1, d2) = (point.x - ray.from.x, ray.to.x - point.x)
+  point.y * (d1 + d2) > ray.from.y * d2 + ray.to.y * d1
+}
 
 // The sample is strictly between the ray's ends. None there has a larger Fresnel parameter, and
 // those that are nearer the transmitter have smaller ones.

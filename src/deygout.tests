@@ -69,6 +69,31 @@ test "a second ridge costs its full loss once it's above the side path, and noth
   expect far_reading(Site(profile, 2000, 900.0, 2), 0) == :air(loss)
 }
 
+// Samples that are added along straight slopes are the same ground, so they can't be new edges.
+test "a blocked path loses the same however finely its slopes are sampled" (
+  seed: u64,
+  frequency: Megahertz,
+  depth: Depth,
+) {
+  var rng = random.new(seed)
+  corners = List.filled_by(11, _ => Height(100 * rng.below(60)))
+  (mast, steps) = (100 * rng.below(30), each(2, 5, 20))
+  samples = List.filled_by(10 * steps + 1, i => {
+    (near, far) = (corners[i / steps], corners[i.ceil_div(steps)])
+    Height(near + (far - near) * (i % steps) / steps)
+  })
+
+  coarse = Site(Profile(corners, 100), mast, frequency, depth)
+  fine = Site(Profile(samples, 100 / steps), mast, frequency, depth)
+  for _ in 0..50 {
+    receiver = Point { x: rng.below(1_000_001), y: rng.below(6000) }
+    ray = Ray { from: coarse.antenna, to: receiver }
+    if coarse.ridges.samples.any(corner => ray.spans(corner) and ray.rise(corner) > 0) {
+      expect fine.reading(receiver) == coarse.reading(receiver)
+    }
+  }
+}
+
 test "one watt gives 74.77 dBµV/m at a kilometre, less the loss" {
   site = three_ridges(2)
   expect site.field_strength(Point { x: 100_000, y: 1000 }, 0).is_near(74.7712, 0.0001)
