@@ -1,14 +1,6 @@
 # Notes
 
 ## Open questions
-- **Is every sample a possible edge, or only a crest?** Every sample, since the spec asks for the
-  largest Fresnel parameter, and a hill's shoulder can block a path without being a crest. The cost
-  is that the main edge's own neighbors can be the next edges. The example's hills lose 6 to 10 dB
-  more at depth 2 when they're sampled every metre than every 50 m, with a visible step where the
-  shadow begins. Level ground counts too. At 150 MHz, two antennas 30 m up and 9 km apart on a plain
-  lose 1 dB at depth 1, 13 dB at depth 2 and 49 dB at depth 5, with no ridge between them. The spec
-  names no correction for that, so there's none. The alternative is to split a path only if its main
-  edge reaches the line of sight, or to take only crests as further edges.
 - **Should a ridge that's thinner than a pixel be drawn?** A pixel shows the point at its middle, so
   a wall of one sample in 12,000 casts its shadow but usually isn't seen. The alternative is to draw
   each column's highest ground, which would paint some air as terrain.
@@ -26,13 +18,18 @@
 1. The main edge of a path lies strictly between the path's two ends.
 2. No sample between those ends has a larger Fresnel parameter than the main edge.
 3. No branch of the method goes deeper than the depth that I asked for, and no edge counts twice.
-4. An edge that blocks more never costs less, and no edge ever adds signal.
+4. Of the edges that count, one that blocks more never costs less, and no edge ever adds signal.
 5. A point below the ground is drawn as terrain and is never given a loss. Every other point gets one.
-6. A point's loss is the sum of the method's edges, on both sides of each main edge.
+6. A point's loss is the sum of the method's edges, on both sides of each main edge. A side path's
+   main edge counts only if it's strictly above the straight line between that side path's ends, and
+   then costs its full loss. Otherwise that side path is clear: it adds nothing, and isn't split.
 7. At a depth of 1 or more, a point never loses less than any one ridge before it would cost.
+8. If no ground rises above a point's line of sight, it loses the same at every depth from 1 up.
 
 ## Other rules
-- A path whose main edge has no loss (a parameter of about -0.78 or less) is clear, and isn't split.
+- Any sample can be a main edge, whether or not it's a crest.
+- The whole path's main edge counts even if it's below the line of sight. That path is clear only if
+  the edge has no loss (a parameter of about -0.78 or less).
 - Of samples that tie for the main edge, the one nearest the transmitter is chosen.
 - Heights are rounded to the centimetre, and each edge's loss to 0.01 dB.
 - A pixel shows the point at its middle. A point exactly on the ground is in the air.

@@ -22,9 +22,14 @@ A profile has one height in metres on each line, starting under the transmitter.
 | `-o`, `--out` | The file to write | standard output |
 
 The legend is in dBµV/m for 1 W EIRP, so add your own EIRP in dBW. Each edge's loss is the
-knife-edge approximation of ITU-R P.526. The earth is taken as flat. On a finely sampled profile a
-rounded crest, or level ground close under the path, counts as several edges, of up to about 6 dB
-extra each, so compare with `--depth 1`.
+knife-edge approximation of ITU-R P.526. The earth is taken as flat.
+
+The paths on either side of a main edge are its side paths. A side path's own main edge counts only
+if it's strictly above the straight line between that side path's ends. That has two limits:
+- The loss steps up by about 6 dB as a second ridge rises through that line. In the second example
+  above, the ground at 6 km loses 23.37 dB if the 70 is changed to 45, and 29.41 dB if it's 45.01.
+- A rounded crest can still count several times, at 6 dB or more each. So depths over 2 overstate
+  the loss on finely sampled hills.
 
 A picture usually takes a second or so. On a profile that's sampled every metre, a depth near 100 or
 an antenna at the foot of a long and perfectly straight slope takes far longer: 37 s for 50 km of it.
@@ -37,10 +42,12 @@ It exits with 2 if it refuses an option or the profile, and with 3 if it can't w
   parameter, and a tie goes to the one nearest the transmitter. That comparison is exact.
 - A point's loss is the sum over just the edges that Deygout's method names: the main edge, and then
   those of the paths on either side of it, down to the depth. A path is only left unsplit sooner if
-  it has no sample between its ends, or its main edge has no loss. There are at most 2^depth - 1
-  edges, and none counts twice.
-- An edge with a larger Fresnel parameter never has a smaller loss, even after rounding, and even if
-  the two are on different paths. No edge's loss is negative, and nor is a point's total.
+  it has no sample between its ends, its main edge has no loss, or it's a side path whose main edge
+  isn't above it. It then adds nothing. There are at most 2^depth - 1 edges, and none counts twice.
+- If no ground rises above a point's line of sight, it loses the same at every depth from 1 up.
+- Of two edges that count, the one with the larger Fresnel parameter never has a smaller loss, even
+  after rounding, and even if the two are on different paths. No edge's loss is negative, and nor is
+  a point's total.
 - At a depth of 1 or more, no ridge is overlooked. A point loses at least what any one sample before
   it would cost by itself, and at least 6 dB if that sample reaches the line of sight.
 - A point gets a loss if and only if it isn't below the ground, which runs straight between samples.
@@ -61,6 +68,7 @@ return, so they don't rule out a panic in reading, setting up or drawing.
 - The size of the Fresnel parameter, of each edge's loss and of the field strength. The proofs give
   only their order and the bounds above, and share the code that works them out. They're compared
   with cases worked by hand, and the loss with a plain version of the method over random hills.
+- That a blocked path loses the same when more samples are added along the same straight slopes.
 - That terrain is green and no field is, and that a color that's looked up in the legend gives the
   field.
 - Putting the section into the picture, the mast and the PPM file. The labels are read back out of

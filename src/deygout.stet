@@ -89,18 +89,23 @@ fn Site.edges(self, ray: Ray, level: Int) -> List<Edge> {
   claim result.size <= max(ray.to.x - ray.from.x - 1, 0)
   claim every edge in result { edge.loss <= knife_edge.max_loss }
 
-  // The main edge is only left out if it has no loss.
+  // The main edge is only left out if it has no loss, or is a side path's and isn't above it.
   claim if level <= @depth and @ridges.main_edge(ray) is some(main) and @edge_loss(ray, main) > 0 {
-    result.has(Edge { point: main, level, loss: @edge_loss(ray, main) })
+    if level == 1 or is_above(ray, main) {
+      result.has(Edge { point: main, level, loss: @edge_loss(ray, main) })
+    }
   }
 
   proof search_finds_the_textbook_edge(self, ray)
   if level > @depth { return [] }
   point = @ridges.main_edge(ray) else return []
-  loss = @edge_loss(ray, point)
 
-  // The path is clear. Bending it down to this edge would make obstacles of the ground beside it.
-  if loss == 0 { return [] }
+  // A side path ends on an edge, so the ground beside that edge is always close under it. That
+  // ground has been charged already, and only what rises above the path is a further obstacle.
+  if level > 1 and ray.rise(point) <= 0 { return [] }
+
+  loss = @edge_loss(ray, point)
+  if loss == 0 { return [] }  // The path is clear.
 
   before = @edges(Ray { from: ray.from, to: point }, level + 1)
   after = @edges(Ray { from: point, to: ray.to }, level + 1)
@@ -156,7 +161,7 @@ pub proof fn no_ridge_is_overlooked(site: Site, receiver: Point, index: Int) {
 }
 
 // The opposite harm would be to condemn a good link, by charging the same ground at each level. So
-// if no ground rises above the line of sight, every depth gives what the main edge costs by itself.
+// if no ground rises above the line of sight, a point loses the same at every depth from 1 up.
 pub proof fn depth_adds_nothing_in_plain_sight(site: Site, other: Site, receiver: Point) {
   require site.depth >= 1, other.depth >= 1
   require site.profile == other.profile, site.antenna == other.antenna
@@ -171,6 +176,11 @@ pub proof fn depth_adds_nothing_in_plain_sight(site: Site, other: Site, receiver
   }
 
   claim site.reading(receiver) == other.reading(receiver)
+
+  prove site.ridges.samples == other.ridges.samples
+  prove site.textbook_main_edge(ray) == other.textbook_main_edge(ray)
+  main_edge_counts_alone(site, ray)
+  main_edge_counts_alone(other, ray)
 }
 
 // In dBµV/m, this many metres from an antenna that radiates one watt evenly in all directions.
@@ -183,8 +193,8 @@ pub fn Site.field_strength(self, point: Point, loss: Int) -> F64 {
   free_space_field(max(distance, @wavelength())) - F64(loss) / 100.0
 }
 
-// The rest of this file is the method as SPEC.md gives it, which the code is proved against. It
-// shares only `edge_loss` with the code, and tries every sample in place of the search.
+// The rest of this file is the method as SPEC.md and NOTES.md give it, which the code is proved
+// against. It shares only `edge_loss` with the code, and tries every sample in place of the search.
 
 // The point is higher than the straight line between the ray's ends.
 spec fn is_above(ray: Ray, point: Point) -> Bool {
@@ -211,12 +221,14 @@ spec fn Site.textbook_main_edge(self, ray: Ray) -> Point? {
   @ridges.samples[index]
 }
 
-// The path's main edge, and those of the paths on either side of it, down to the depth.
+// The path's main edge, and those of the paths on either side of it, down to the depth. A side
+// path's counts only if it's above that path.
 spec fn Site.textbook_edges(self, ray: Ray, level: Int) -> [Edge] {
   decreases @depth + 1 - level
 
   if not (1 <= level <= @depth) { return [] }
   main = @textbook_main_edge(ray) else return []
+  if level > 1 and not is_above(ray, main) { return [] }
   loss = @edge_loss(ray, main)
   if loss == 0 { return [] }
   @textbook_edges(Ray { from: ray.from, to: main }, level + 1)
@@ -226,4 +238,29 @@ spec fn Site.textbook_edges(self, ray: Ray, level: Int) -> [Edge] {
 
 proof fn search_finds_the_textbook_edge(site: Site, ray: Ray) {
   claim site.ridges.main_edge(ray) == site.textbook_main_edge(ray)
+}
+
+proof fn main_edge_counts_alone(site: Site, ray: Ray) {
+  require site.depth >= 1
+  require every sample in site.ridges.samples {
+    if ray.spans(sample) { not is_above(ray, sample) }
+  }
+
+  claim site.textbook_edges(ray, 1).sum(edge => edge.loss) == match site.textbook_main_edge(ray) {
+    some(main) => site.edge_loss(ray, main)
+    none => 0
+  }
+
+  if site.textbook_main_edge(ray) is some(main) {
+    (before, after) = (Ray { from: ray.from, to: main }, Ray { from: main, to: ray.to })
+    if site.textbook_main_edge(before) is some(rival) {
+      fresnel.stays_under_bent_path(ray, main, rival)
+    }
+
+    if site.textbook_main_edge(after) is some(rival) {
+      fresnel.stays_under_bent_path(ray, main, rival)
+    }
+
+    prove site.textbook_edges(before, 2) == [] and site.textbook_edges(after, 2) == []
+  }
 }

@@ -124,6 +124,7 @@ fn model_loss(
   to: (F64, F64),
   wavelength: F64,
   depth: Int,
+  is_side_path: Bool = false,
 ) -> F64 {
   var v = -F64.infinity(), edge = from
   for (x, y) in ground {
@@ -135,11 +136,12 @@ fn model_loss(
   }
 
   if depth == 0 or v <= -0.78 { return 0.0 }
+  if is_side_path and v < 1e-10 { return 0.0 }  // It's on or under the line, but for rounding.
   loss = (100.0 * (6.9 + 20.0 * ((v - 0.1).hypot(1.0) + v - 0.1).log10())).round() / 100.0
   if loss == 0.0 { return 0.0 }
   loss
-    + model_loss(ground, from, edge, wavelength, depth - 1)
-    + model_loss(ground, edge, to, wavelength, depth - 1)
+    + model_loss(ground, from, edge, wavelength, depth - 1, is_side_path: true)
+    + model_loss(ground, edge, to, wavelength, depth - 1, is_side_path: true)
 }
 
 test "the loss matches the textbook's method, over rough hills" {

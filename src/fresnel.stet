@@ -113,6 +113,41 @@ pub proof fn rankings_agree_on_one_ray(ray: Ray, a: Point, b: Point) {
   claim blocks_more(ray, a, ray, b) == has_larger_parameter(ray, a, b)
 }
 
+// Bending a path down to its main edge never brings it below another point. No point is inside the
+// Fresnel ellipse that passes through that edge, and the bent path is made of the ellipse's chords.
+pub proof fn stays_under_bent_path(ray: Ray, edge: Point, point: Point) {
+  require ray.spans(edge), ray.spans(point)
+  require scaled_height(ray, edge) <= 0, not has_larger_parameter(ray, point, edge)
+
+  claim if point.x < edge.x { scaled_height(Ray { from: ray.from, to: edge }, point) <= 0 }
+  claim if point.x > edge.x { scaled_height(Ray { from: edge, to: ray.to }, point) <= 0 }
+
+  (m, n) = (scaled_height(ray, point), scaled_height(ray, edge))
+  (a, b) = (Int(ray.from.x), Int(ray.to.x))
+  if point.x < edge.x {
+    chord_is_inside(m, point.x - a, b - point.x, n, edge.x - a, b - edge.x)
+    prove scaled_height(Ray { from: ray.from, to: edge }, point) * (b - a)
+      == m * (edge.x - a) - n * (point.x - a)
+  } else if point.x > edge.x {
+    chord_is_inside(m, b - point.x, point.x - a, n, b - edge.x, edge.x - a)
+    prove scaled_height(Ray { from: edge, to: ray.to }, point) * (b - a)
+      == m * (b - edge.x) - n * (b - point.x)
+  }
+}
+
+// Heights m and n are at distances p and q from one end, and r and s from the other.
+proof fn chord_is_inside(m: Int, p: Int, r: Int, n: Int, q: Int, s: Int) {
+  require 0 < p < q, 0 < s < r, n <= 0
+  require signed_square(m) * (q * s) <= signed_square(n) * (p * r)
+
+  claim m * q <= n * p
+
+  prove m <= 0
+  prove m * m * q * s >= n * n * p * s
+  prove m * m * q >= n * n * p
+  prove (m * q) * (m * q) >= (n * p) * (n * p)
+}
+
 // Rounding never puts two parameters the wrong way round, and never splits a tie.
 pub proof fn parameter_follows_ranking(
   ray: Ray,

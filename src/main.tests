@@ -35,11 +35,13 @@ fn refusal(message: Str) -> CommandResult {
   CommandResult { exit_code: 2, stderr: "shadow: {message}\n" }
 }
 
-// In centimetres. A dome has edges at every level.
-const dome = List.filled_by(129, i => terrain.Height(i * (128 - i)))
+// In centimetres. Low ridges whose crests make an arch have edges at many levels, and their shadow
+// stays within the legend's colors.
+const arch =
+  List.filled_by(41, i => terrain.Height(if i % 2 == 1 { 300 + i * (40 - i) / 2 } else { 0 }))
 
-fn dome_picture(spacing: Spacing, depth: Depth, top: geometry.Y?) -> List<u8> {
-  site = Site(Profile(dome, spacing), 257, 433.92, depth)
+fn arch_picture(spacing: Spacing, depth: Depth, top: geometry.Y?) -> List<u8> {
+  site = Site(Profile(arch, spacing), 257, 433.92, depth)
   chart.draw(site, View.of(site, top) else panic("there's air"), 40, 12).to_ppm()
 }
 
@@ -81,19 +83,19 @@ test "each option reaches the picture" with scenarios {
     ("-s 30 --top 61.5", 30, 2, some(6150)),
   )
   with_tool(() => {
-    write_file("dome", dome.map(height => "{geometry.metres(height)}").join("\n"))
-    expect run_command("dome -t 2.57 -f 433.92 --width 40 --height 12 -o p {arguments}")
+    write_file("arch", arch.map(height => "{geometry.metres(height)}").join("\n"))
+    expect run_command("arch -t 2.57 -f 433.92 --width 40 --height 12 -o p {arguments}")
       == CommandResult {}
-    expect read_file_bytes("p") == dome_picture(spacing, depth, top)
+    expect read_file_bytes("p") == arch_picture(spacing, depth, top)
   })
 }
 
 // Otherwise the test above couldn't tell a wrong depth or spacing from the right one.
-test "the dome looks different at each depth and spacing" {
+test "the arch looks different at each depth and spacing" {
   spacing = each(1, 30)
-  pictures = [0, 1, 2, 3, 4, 5, 100].map(depth => dome_picture(spacing, depth, none))
+  pictures = [0, 1, 2, 3, 4, 5, 100].map(depth => arch_picture(spacing, depth, none))
   expect Set.of(pictures).size == 7
-  expect not pictures.has(dome_picture(spacing + 1, 2, none))
+  expect not pictures.has(arch_picture(spacing + 1, 2, none))
 }
 
 test "a byte-order mark, CR LF and a comment that isn't UTF-8 make no difference" with scenarios {
