@@ -119,6 +119,40 @@ test "bad input is refused, and nothing is saved" with scenarios {
   })
 }
 
+fn missing_height(line: Int, reason: Str) -> CommandResult {
+  refusal("line {line}: a height seems to be missing, {reason}")
+}
+
+const comment_reason = "or else a comment needs a space after its #"
+const blank_reason = "since the line is blank"
+const no_data_reason = "since -9999 marks a gap in the data"
+
+test "a missing height is refused, and nothing is drawn" with scenarios {
+  (input, line, reason) = each(
+    ("0\n#N/A\n50\n0\n", 2, comment_reason),
+    ("# from the survey\n\n  #VALUE!\n0\n50\n0\n", 3, comment_reason),
+    ("\u{feff}#N/A\r\n50\r\n0\r\n", 1, comment_reason),
+    ("0\n50\n\n0\n", 3, blank_reason),
+    ("\r\n0\r\n50\r\n \t\r\n\r\n# the far side\r\n0\r\n", 4, blank_reason),
+    ("0\n50\n0\n-9999.0 # void\n", 4, no_data_reason),
+  )
+  with_tool(() => {
+    arguments = "- -s 100 -t 10 -f 900 --width 2 --height 1 {each("", "-o p")}"
+    expect run_command(arguments, input: input) == missing_height(line, reason)
+    expect read_file("p") is none
+  })
+}
+
+test "other comments, and blank lines at either end, make no difference" with scenarios {
+  with_tool(() => {
+    arguments = "- -s 100 -t 10 -f 900 --width 40 --height 15"
+    noted = "#------\n# A hill\n\n0 #mast\n#\n# the crest\n50#N/A\n-9998.99\n0\n\n# the end\n\n"
+    expect run_command("{arguments} -o noted", input: noted) == CommandResult {}
+    expect run_command("{arguments} -o bare", input: "0\n50\n-9998.99\n0\n") == CommandResult {}
+    expect read_file_bytes("noted") is some(picture) and read_file_bytes("bare") == picture
+  })
+}
+
 // The input is left open, so a command that held on to it until its end would never answer.
 test "a bad line is refused as soon as it's read" (heights: List<terrain.Height>) with scenarios {
   (line, problem) = each(
