@@ -21,20 +21,30 @@ pub fn ProfileError.message(self) -> Text {
 }
 
 // Takes a profile a line at a time, so that only its heights are kept, however long the input is.
-pub type Parser { heights: List<Height>, line_number: Int }
+pub type Parser { heights: List<Height>, line_number: Int, accepted: ProofOnly<List<List<u8>>> }
+  // No height is missing from the lines that it has accepted.
+  claim every line in @accepted { not is_error_cell(line) and not is_no_data(line) }
+  claim not has_blank_between_heights(@accepted)
 
-pub fn Parser.new() -> Parser { Parser { heights: [], line_number: 0 } }
+pub fn Parser.new() -> Parser {
+  Parser { heights: [], line_number: 0, accepted: proof_only([]) }
+}
 
 // A line has one height in metres. Blank lines, and whatever follows a #, are skipped.
 pub fn Parser.add(edit self, line: [u8]) {
+  claim if succeeds { @accepted == old @accepted + [line] }
+
   @line_number += 1
   word = line.cut('#').0.trim()
-  if word.is_empty() { return }
-  number = word.to_float() else fail ProfileError.not_a_height(@line_number)
-  rounded = centimetres(number) else fail ProfileError.out_of_range(@line_number)
-  height = Height.of(rounded) else fail ProfileError.out_of_range(@line_number)
-  if @heights.size == max_samples { fail ProfileError.too_long }
-  @heights.push(height)
+  if not word.is_empty() {
+    number = word.to_float() else fail ProfileError.not_a_height(@line_number)
+    rounded = centimetres(number) else fail ProfileError.out_of_range(@line_number)
+    height = Height.of(rounded) else fail ProfileError.out_of_range(@line_number)
+    if @heights.size == max_samples { fail ProfileError.too_long }
+    @heights.push(height)
+  }
+
+  @accepted = proof_only(@accepted + [line])
 }
 
 pub fn Parser.finish(take self) -> Heights {
@@ -85,4 +95,29 @@ pub fn Profile.is_below_ground(self, point: Point) -> Bool {
   }
 
   @slope_at(point.x).rise(point) < 0
+}
+
+// The rest of this file says what a missing height looks like, for the parser's claims.
+
+// Such as a spreadsheet's #N/A.
+spec fn is_error_cell(line: [u8]) -> Bool {
+  any i in 0..line.size - 1 {
+    line[i] == '#'
+      and line[i + 1] is 'A'..='Z' | 'a'..='z'
+      and every j in 0..i { line[j] is ' ' | '\t' }
+  }
+}
+
+spec fn is_no_data(line: [u8]) -> Bool {
+  line.cut('#').0.trim().to_float() is some(number) and centimetres(number) == -999_900
+}
+
+spec fn has_height(line: [u8]) -> Bool { line.cut('#').0.trim().size > 0 }
+
+spec fn has_blank_between_heights(lines: [List<u8>]) -> Bool {
+  any i, line in lines {
+    line.trim().size == 0
+      and any before in 0..i { has_height(lines[before]) }
+      and any after in i + 1..lines.size { has_height(lines[after]) }
+  }
 }
