@@ -4,9 +4,6 @@
 - **Should a ridge that's thinner than a pixel be drawn?** A pixel shows the point at its middle, so
   a wall of one sample in 12,000 casts its shadow but usually isn't seen. The alternative is to draw
   each column's highest ground, which would paint some air as terrain.
-- **How is a gap in the heights marked?** `nan` and -32768 are refused. But a blank line or a
-  spreadsheet's `#N/A` is skipped with no warning, which moves all later ground one step nearer, and
-  -9999 is taken as a height. The alternative is to refuse those, and so some comments and spacing.
 - **Is the earth curved?** The spec doesn't say so, so heights are taken as they're given. The bulge
   would be about 6 m in the middle of a 20 km path, and 37 m on one of 50 km. There it can turn a
   clear path at 6 GHz into one that loses 14 dB.
@@ -25,6 +22,9 @@
    then costs its full loss. Otherwise that side path is clear: it adds nothing, and isn't split.
 7. At a depth of 1 or more, a point never loses less than any one ridge before it would cost.
 8. If no ground rises above a point's line of sight, it loses the same at every depth from 1 up.
+9. A profile with a missing height is never drawn. That's a line that begins, after any spaces or
+   tabs, with `#` and a letter from A to Z in either case; an empty line, or one of white space
+   alone, between two heights; or a height that rounds to -9999.00 m.
 
 ## Other rules
 - Any sample can be a main edge, whether or not it's a crest.
@@ -32,6 +32,10 @@
   the edge has no loss (a parameter of about -0.78 or less).
 - Of samples that tie for the main edge, the one nearest the transmitter is chosen.
 - Heights are rounded to the centimetre, and each edge's loss to 0.01 dB.
+- Only the first fault that comes to light is reported. A blank line is a fault once a height in
+  range follows it, so an `#N/A` or an unreadable line that comes sooner is named in its place.
+- White space is spaces, tabs, carriage returns and form feeds. A line of any other, such as a
+  no-break space, is refused as not being a height, wherever it is.
 - A pixel shows the point at its middle. A point exactly on the ground is in the air.
 - Within a wavelength of the antenna, the free-space field is taken as that at one wavelength.
 - The colors span 100 dB, and depend only on the profile's length. A field beyond either end of the

@@ -8,8 +8,13 @@ writes a PPM cross-section of field strength, with the terrain in green.
     tmp/main examples/three_ridges.txt --spacing 50 --tx-height 30 --frequency 150 --out shadow.ppm
     printf '%s\n' 40 0 90 0 70 0 0 | tmp/main - -s 1000 -t 20 -f 900 > valleys.ppm
 
-A profile has one height in metres on each line, starting under the transmitter. Blank lines and
-`#` comments are skipped, and `-` reads standard input.
+A profile has one height in metres on each line, starting under the transmitter, and `-` reads
+standard input. `#` comments are skipped, and so are blank lines before the first height or after
+the last. A missing height would move the hills, so each of these is refused by its line number:
+- A line that begins with `#` and a letter, such as a spreadsheet's `#N/A`. Put a space after the
+  `#` of a comment that has a line to itself.
+- A blank line between two heights.
+- A height that rounds to -9999.00, which marks a gap in elevation data.
 
 | Option | Meaning | Default |
 |-|-|-|
@@ -55,6 +60,8 @@ It exits with 2 if it refuses an option or the profile, and with 3 if it can't w
   500,000th of the length. It has the terrain's color if that point is below the ground, and
   otherwise the color of the field there.
 - Working out a point's loss always ends, and can't overflow or panic, given enough stack and memory.
+- The profile's parser never accepts lines that have a height missing in one of those three ways.
+  That the command gives it every line, and draws nothing once it refuses, is only tested.
 - The section reaches below the lowest ground. It ends at the chosen top, or else above the highest
   ground and the antenna.
 - The command's `draw` hands the chart the depth, frequency and size that are in its options.
@@ -73,8 +80,9 @@ return, so they don't rule out a panic in reading, setting up or drawing.
   field.
 - Putting the section into the picture, the mast and the PPM file. The labels are read back out of
   the pixels, and compared with where they stand.
-- Reading the profile and the options, their defaults, and that each option has its effect on
-  the picture. Their ranges are checked at run time, as they're read.
+- That a sound profile is accepted with all its heights, and which line a refusal names.
+- The rest of reading the profile and the options, their defaults, and that each option has its
+  effect on the picture. Their ranges are checked at run time, as they're read.
 - That the profile's file is recognized behind a link or a redirection.
 - That reading stops at the first fault, the messages and the exit codes.
 - That the longest profile, and numbers at their limits, are drawn without running out of stack.

@@ -158,13 +158,16 @@ test "a bad line is refused as soon as it's read" (heights: List<terrain.Height>
   (line, problem) = each(
     ("431000 5620000 87.5", "expected one height in metres"),
     ("-32768", "a height must be from -10000 to 10000 metres"),
+    ("#N/A", "a height seems to be missing, {comment_reason}"),
+    ("-9999", "a height seems to be missing, {no_data_reason}"),
   )
+  sound = heights.filter(height => height != -999_900)
   with_tool(() => {
     command = start_command("- -t 1 -f 1 -o p")
-    for height in heights { command.type_text("{geometry.metres(height)}\n") }
+    for height in sound { command.type_text("{geometry.metres(height)}\n") }
     command.type_text("{line}\n")
     expect command.wait_for_exit(1s) == 2
-    expect command.stderr() == "shadow: line {heights.size + 1}: {problem}\n"
+    expect command.stderr() == "shadow: line {sound.size + 1}: {problem}\n"
   })
 }
 

@@ -7,6 +7,7 @@ fn parse(text: Str) -> Heights {
 expect parse("12\n-3.5\n0.004\n1e3") == [1200, -350, 0, 100_000]
 expect parse("# A hill\r\n\r\n 1 # the mast\r\n2\r\n") == [100, 200]
 expect parse("-10000\n10000") == [-1_000_000, 1_000_000]
+expect parse("-9998.994\n-9999.006\n9999") == [-999_899, -999_901, 999_900]
 
 test "a line that isn't one height is refused, by its number" {
   word = each("hill", "1 2", "0,120", "nan", "inf", "12m")
@@ -83,8 +84,12 @@ test "the longest profile" {
   expect ProfileError.too_long.message() == "a profile can have at most 1,000,001 heights"
 }
 
-test "heights that are written out read back the same" (heights: Heights) {
-  expect parse(heights.map(height => (F64(height) / 100.0).to_fixed(2)).join("\n")) == heights
+test "heights that are written out read back the same, unless one is -9999" (heights: Heights) {
+  text = heights.map(height => (F64(height) / 100.0).to_fixed(2)).join("\n")
+  expect verdict(text) == match heights.find(-999_900) {
+    some(index) => :missing(index + 1)
+    none => :heights(heights)
+  }
 }
 
 test "the ground runs straight between samples" {
