@@ -1,15 +1,7 @@
 # Notes
 
 ## Open questions
-- **Should a ridge that's thinner than a pixel be drawn?** A pixel shows the point at its middle, so
-  a wall of one sample in 12,000 casts its shadow but usually isn't seen. The alternative is to draw
-  each column's highest ground, which would paint some air as terrain.
-- **Is the earth curved?** The spec doesn't say so, so heights are taken as they're given. The bulge
-  would be about 6 m in the middle of a 20 km path, and 37 m on one of 50 km. There it can turn a
-  clear path at 6 GHz into one that loses 14 dB.
-- **Does "whole-metre spacing" mean one metre?** It's read as any whole number, and 1 by default.
-- **Should `--out` refuse a terminal?** One that's named, as in `--out /dev/tty` or `--out /dev/stdout`,
-  is written to, since that was asked for. Only standard output with no `--out` is refused.
+None.
 
 ## Rules that must always hold
 1. The main edge of a path lies strictly between the path's two ends.
@@ -36,13 +28,14 @@
   range follows it, so an `#N/A` or an unreadable line that comes sooner is named in its place.
 - White space is spaces, tabs, carriage returns and form feeds. A line of any other, such as a
   no-break space, is refused as not being a height, wherever it is.
-- A pixel shows the point at its middle. A point exactly on the ground is in the air.
+- A pixel shows the point at its middle, so a ridge that's thinner than a pixel casts its shadow but
+  may go undrawn. A point exactly on the ground is in the air.
 - Within a wavelength of the antenna, the free-space field is taken as that at one wavelength.
 - The colors span 100 dB, and depend only on the profile's length. A field beyond either end of the
   legend has that end's color.
 - A picture that's under 480 pixels wide or 200 high is just the section, with no axes or legend.
 - A height whose label wouldn't fit in the margin, such as -10000.01, gets no tick.
-- Without `--out`, the picture isn't written to a terminal.
+- Without `--out`, the picture isn't written to a terminal. One that `--out` names is written to.
 - The picture never goes to the profile's file, even if standard input or output is redirected to it.
   Behind a pipe, as in `cat hills | shadow - --out hills`, that file can't be known.
 - `--top` has to be above the lowest ground, and at most 30,000 m.
