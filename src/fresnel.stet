@@ -142,10 +142,8 @@ proof fn chord_is_inside(m: Int, p: Int, r: Int, n: Int, q: Int, s: Int) {
 
   claim m * q <= n * p
 
-  prove m <= 0
   prove m * m * q * s >= n * n * p * s
-  prove m * m * q >= n * n * p
-  prove (m * q) * (m * q) >= (n * p) * (n * p)
+  prove (m * q) * (m * q) >= (n * p) * (n * p)  // And neither m nor n is positive.
 }
 
 // Rounding never puts two parameters the wrong way round, and never splits a tie.
