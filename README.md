@@ -31,7 +31,7 @@ knife-edge approximation of ITU-R P.526. The earth is taken as flat.
 
 The paths on either side of a main edge are its side paths. A side path's own main edge counts only
 if it's strictly above the straight line between that side path's ends. That has two limits:
-- The loss steps up by about 6 dB as a second ridge rises through that line. In the second example
+- The loss steps up by 6 dB or more as a second ridge rises through that line. In the second example
   above, the ground at 6 km loses 23.37 dB if the 70 is changed to 45, and 29.41 dB if it's 45.01.
 - A rounded crest can still count several times, at 6 dB or more each. So depths over 2 overstate
   the loss on finely sampled hills.
