@@ -17,6 +17,10 @@ None.
 9. A profile with a missing height is never drawn. That's a line that begins, after any spaces or
    tabs, with `#` and a letter from A to Z in either case; an empty line, or one of white space
    alone, between two heights; or a height that rounds to -9999.00 m.
+10. A mast from 0 to 300 m is listed exactly when running again with that height reports the
+    receiver as served, or every receiver for a transmitter's mast.
+11. The report and the picture agree at any point, on its loss and on whether it's served.
+12. A receiver's listed edges add up to its diffraction exactly.
 
 ## Other rules
 - Any sample can be a main edge, whether or not it's a crest.
@@ -32,13 +36,22 @@ None.
   may go undrawn. A point exactly on the ground is in the air.
 - Within a wavelength of the antenna, the free-space field is taken as that at one wavelength.
 - The colors span 100 dB, and depend only on the profile's length. A field beyond either end of the
-  legend has that end's color.
+  legend has that end's color or grey. The legend's numbers are multiples of 10 at any power, so a
+  power such as 3.5 moves their ticks.
+- The caption says 1 W for a power of 0, and otherwise gives it in dBW. It takes two lines if it
+  doesn't fit on one.
 - A picture that's under 480 pixels wide or 200 high is just the section, with no axes or legend.
 - A height whose label wouldn't fit in the margin, such as -10000.01, gets no tick.
 - Without `--out`, the picture isn't written to a terminal. One that `--out` names is written to.
 - The picture never goes to the profile's file, even if standard input or output is redirected to it.
   Behind a pipe, as in `cat hills | shadow - --out hills`, that file can't be known.
-- `--top` has to be above the lowest ground, and at most 30,000 m.
+- The report never goes to the profile's file or the picture's, which may be a pipe or a terminal.
+  Another device, such as /dev/null, may take both the picture and the report.
+- The picture is saved before the report is printed. If it can't be saved, there's no report.
+- A receiver stands at the nearest 500,000th of the length or finer, as a pixel does, and on the
+  ground there. The report gives its distance as it was typed.
+- An option's range is checked before it's rounded, so `--power 100.001` is refused.
+- `--top` has to be above the lowest ground, and at most 30,000 m, even if no picture is drawn.
 - So that the exact comparison fits in 128 bits, a profile has 2 to 1,000,001 heights, each within
   10,000 m of sea level, and the antenna is 0 to 10,000 m above the ground.
 - The frequency is 3 kHz to 3 THz, the spacing up to 1,000,000 m, the depth up to 100, and a side of
