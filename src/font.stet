@@ -36,12 +36,17 @@ table glyph(char: Char) -> [u8; 7]? {
   'h'  => [0x10, 0x10, 0x16, 0x19, 0x11, 0x11, 0x11]
   'k'  => [0x10, 0x10, 0x12, 0x14, 0x18, 0x14, 0x12]
   'm'  => [0x00, 0x00, 0x1a, 0x15, 0x15, 0x15, 0x15]
-  'p'  => [0x00, 0x00, 0x1e, 0x11, 0x1e, 0x10, 0x10]
+  'p'  => [0x1e, 0x11, 0x11, 0x11, 0x1e, 0x10, 0x10]
   's'  => [0x00, 0x00, 0x0f, 0x10, 0x0e, 0x01, 0x1e]
   't'  => [0x08, 0x08, 0x1c, 0x08, 0x08, 0x09, 0x06]
   'z'  => [0x00, 0x00, 0x1f, 0x02, 0x04, 0x08, 0x1f]
   'µ'  => [0x00, 0x00, 0x11, 0x11, 0x13, 0x1d, 0x10]
   else => none
+}
+
+// How many dots the glyph is lowered by, so that its tail hangs below the line.
+fn descent(char: Char) -> Int {
+  if char == 'p' { 2 } else { 0 }
 }
 
 // In dots.
@@ -54,7 +59,8 @@ pub fn draw(edit canvas: Canvas, text: Str, left: Int, top: Int, dot: Int, ink: 
     for row, bits in rows {
       for column in 0..5 {
         if (bits & (0x10 >> column)) == 0 { continue }
-        canvas.fill(left + (index * advance + column) * dot, top + row * dot, dot, dot, ink)
+        (x, y) = (index * advance + column, row + descent(char))
+        canvas.fill(left + x * dot, top + y * dot, dot, dot, ink)
       }
     }
   }

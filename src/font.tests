@@ -21,18 +21,19 @@ test "text is drawn dot by dot" {
   ]
 }
 
-// The tests that read labels use this same font, so they wouldn't notice a 6 that looked like a 9.
-test "each digit looks like itself" {
-  text = "0123456789.-"
-  var canvas = Canvas(width(text), height, (_, _) => black)
+fn sketch(text: Str, rows: Int) -> List<Text> {
+  var canvas = Canvas(width(text), rows, (_, _) => black)
   draw(edit canvas, text, 0, 0, 1, Pixel.of(white))
-  rows = List.filled_by(height, row => {
+  List.filled_by(rows, row => {
     List
       .filled_by(canvas.width, column => if canvas.get(column, row).red > 0 { "#" } else { "." })
       .join("")
   })
+}
 
-  expect rows == [
+// The tests that read labels use this same font, so they wouldn't notice a 6 that looked like a 9.
+test "each digit looks like itself" {
+  expect sketch("0123456789.-", height) == [
     ".###....#....###...###.....#..#####...##..#####..###...###.............",
     "#...#..##...#...#.#...#...##..#......#........#.#...#.#...#............",
     "#...#...#.......#.....#..#.#..####..#........#..#...#.#...#............",
@@ -40,5 +41,20 @@ test "each digit looks like itself" {
     "#...#...#.....#.......#.#####.....#.#...#..#....#...#.....#............",
     "#...#...#....#....#...#....#..#...#.#...#..#....#...#....#...##........",
     ".###...###..#####..###.....#...###...###...#.....###...##....##........",
+  ]
+}
+
+test "a small p hangs below the line" {
+  expect sketch("Pep", height + 3) == [
+    "####.............",
+    "#...#............",
+    "#...#..###..####.",
+    "####..#...#.#...#",
+    "#.....#####.#...#",
+    "#.....#.....#...#",
+    "#......###..####.",
+    "............#....",
+    "............#....",
+    ".................",
   ]
 }
