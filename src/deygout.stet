@@ -1,4 +1,5 @@
 // Deygout's method, and the field strength that it leaves at a point.
+import math { pi }
 import ./fresnel
 import ./geometry { Point, Ray, metres }
 import ./knife_edge
@@ -33,13 +34,19 @@ pub fn Site.new(take profile: Profile, mast: Mast, frequency: Megahertz, depth: 
 
 fn Site.wavelength(self) -> F64 { 299.792458 / @frequency }
 
+pub fn Site.fresnel_parameter(self, ray: Ray, point: Point) -> F64 {
+  require ray.spans(point)
+
+  fresnel.parameter(ray, point, @profile.metres(1), @wavelength())
+}
+
 fn Site.edge_loss(self, ray: Ray, point: Point) -> Int {
   proved require ray.spans(point)
 
   claim never panics
   claim terminates
 
-  knife_edge.loss(fresnel.parameter(ray, point, @profile.metres(1), @wavelength()))
+  knife_edge.loss(@fresnel_parameter(ray, point))
 }
 
 // An edge that blocks more never costs less, whichever paths the two are on.
@@ -63,7 +70,8 @@ pub proof fn blocking_more_never_costs_less(
   )
 }
 
-data Edge {
+pub data Edge {
+  ray: Ray,  // the path that it's the main edge of
   point: Point,
   level: Int,  // 1 for the whole path's main edge, 2 for those on either side of it, and so on
   loss: Int,   // hundredths of a decibel
@@ -85,6 +93,11 @@ fn Site.edges(self, ray: Ray, level: Int) -> List<Edge> {
   claim every i in 1..result.size { result[i - 1].point.x < result[i].point.x }
   claim every edge in result { ray.from.x < edge.point.x < ray.to.x and edge.loss > 0 }
 
+  // Each costs what its own Fresnel parameter does.
+  claim every edge in result {
+    edge.ray.spans(edge.point) and edge.loss == @edge_loss(edge.ray, edge.point)
+  }
+
   // The losses can be added up without overflow.
   claim result.size <= max(ray.to.x - ray.from.x - 1, 0)
   claim every edge in result { edge.loss <= knife_edge.max_loss }
@@ -92,7 +105,7 @@ fn Site.edges(self, ray: Ray, level: Int) -> List<Edge> {
   // The main edge is only left out if it has no loss, or is a side path's and isn't above it.
   claim if level <= @depth and @ridges.main_edge(ray) is some(main) and @edge_loss(ray, main) > 0 {
     if level == 1 or is_above(ray, main) {
-      result.has(Edge { point: main, level, loss: @edge_loss(ray, main) })
+      result.has(Edge { ray, point: main, level, loss: @edge_loss(ray, main) })
     }
   }
 
@@ -109,14 +122,14 @@ fn Site.edges(self, ray: Ray, level: Int) -> List<Edge> {
 
   before = @edges(Ray { from: ray.from, to: point }, level + 1)
   after = @edges(Ray { from: point, to: ray.to }, level + 1)
-  before + [Edge { point, level, loss }] + after
+  before + [Edge { ray, point, level, loss }] + after
 }
 
-// In hundredths of a decibel.
-fn Site.diffraction_loss(self, receiver: Point) -> Int {
+// The edges that count at a point in the air, in order from the transmitter.
+pub fn Site.edges_to(self, receiver: Point) -> List<Edge> {
   proved require not @profile.is_below_ground(receiver)
 
-  @edges(Ray { from: @antenna, to: receiver }, 1).sum(edge => edge.loss)
+  @edges(Ray { from: @antenna, to: receiver }, 1)
 }
 
 pub type Reading = ground | air(loss: Int)
@@ -131,7 +144,8 @@ pub fn Site.reading(self, point: Point) -> Reading {
     loss == @textbook_edges(Ray { from: @antenna, to: point }, 1).sum(edge => edge.loss)
   }
 
-  if @profile.is_below_ground(point) { :ground } else { :air(@diffraction_loss(point)) }
+  if @profile.is_below_ground(point) { return :ground }
+  :air(@edges_to(point).sum(edge => edge.loss))
 }
 
 // The harm would be to promise a planner signal that a ridge takes away. So whichever edges the
@@ -185,11 +199,21 @@ pub proof fn depth_adds_nothing_in_plain_sight(site: Site, other: Site, receiver
 // In dBµV/m, this many metres from an antenna that radiates one watt evenly in all directions.
 pub fn free_space_field(distance: F64) -> F64 { 20.0 * (F64(30).sqrt() * 1e6 / distance).log10() }
 
-// In dBµV/m, at a point that has this loss. The free-space formula doesn't hold within a wavelength
-// of the antenna, where it would grow without limit.
-pub fn Site.field_strength(self, point: Point, loss: Int) -> F64 {
+// In metres. The free-space formulas don't hold within a wavelength of the antenna, where the field
+// would grow without limit.
+fn Site.free_space_distance(self, point: Point) -> F64 {
   distance = @profile.metres(point.x - @antenna.x).hypot(metres(point.y - @antenna.y))
-  free_space_field(max(distance, @wavelength())) - F64(loss) / 100.0
+  max(distance, @wavelength())
+}
+
+// In dBµV/m for one watt, at a point that has this loss.
+pub fn Site.field_strength(self, point: Point, loss: Int) -> F64 {
+  free_space_field(@free_space_distance(point)) - F64(loss) / 100.0
+}
+
+// In decibels.
+pub fn Site.free_space_loss(self, point: Point) -> F64 {
+  20.0 * (4.0 * pi * @free_space_distance(point) / @wavelength()).log10()
 }
 
 // The rest of this file is the method as SPEC.md and NOTES.md give it, which the code is proved
@@ -231,7 +255,7 @@ spec fn Site.textbook_edges(self, ray: Ray, level: Int) -> [Edge] {
   loss = @edge_loss(ray, main)
   if loss == 0 { return [] }
   @textbook_edges(Ray { from: ray.from, to: main }, level + 1)
-    + [Edge { point: main, level, loss }]
+    + [Edge { ray, point: main, level, loss }]
     + @textbook_edges(Ray { from: main, to: ray.to }, level + 1)
 }
 

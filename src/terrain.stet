@@ -1,5 +1,5 @@
 // The terrain profile: reading it, and telling ground from air.
-import ./geometry { Point, Ray, X, centimetres, max_x }
+import ./geometry { Point, Ray, X, Y, centimetres, max_x }
 
 // In centimetres. This covers the earth, and refuses the -32768 that marks a gap in elevation data.
 pub type Height = Int where -1_000_000 <= it <= 1_000_000
@@ -134,6 +134,26 @@ pub fn Profile.is_below_ground(self, point: Point) -> Bool {
   }
 
   @slope_at(point.x).rise(point) < 0
+}
+
+// The tick that's nearest to a distance in metres.
+pub fn Profile.x_at(self, distance: Int) -> X {
+  require 0 <= distance <= @length_in_metres()
+
+  claim result <= @last_x()
+  claim -@spacing <= 2 * (result * @spacing - distance * @stride) <= @spacing
+
+  (2 * distance * @stride + @spacing) / (2 * @spacing)
+}
+
+// The ground's height, rounded up to the centimetre so that a point there is in the air.
+pub fn Profile.ground_at(self, x: X) -> Height {
+  require x <= @last_x()
+
+  claim every y: Y { @is_below_ground(Point { x, y }) == (y < result) }
+
+  Ray { from, to } = @slope_at(x)
+  from.y + ((to.y - from.y) * (x - from.x)).ceil_div(@stride)
 }
 
 // The rest of this file says what a missing height looks like, for the parser's claims.

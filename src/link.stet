@@ -1,0 +1,43 @@
+// The link to a receiver: where it stands, what it loses and what field is left.
+//
+// Losses and fields are in hundredths of a decibel. Each term is rounded before it's added, so the
+// figures in a report add up exactly.
+import ./deygout { Edge, Mast, Site }
+import ./geometry { Point }
+import ./terrain { Profile }
+
+pub fn hundredths(number: F64) -> Int {
+  (number * 100.0).round().to_int() else panic("the options' ranges keep every figure finite")
+}
+
+pub type Distance = Int where it >= 1  // metres from the transmitter
+
+pub data Receiver { distance: Distance, height: Mast }
+
+pub fn Receiver.is_on(self, profile: Profile) -> Bool { @distance <= profile.length_in_metres() }
+
+pub fn Receiver.point(self, profile: Profile) -> Point {
+  require @is_on(profile)
+
+  claim not profile.is_below_ground(result)
+
+  x = profile.x_at(@distance)
+  Point { x, y: profile.ground_at(x) + @height }
+}
+
+pub data Link { edges: List<Edge>, diffraction: Int, path_loss: Int, field: Int }
+
+pub fn Link.to(site: Site, point: Point) -> Link {
+  proved require not site.profile.is_below_ground(point)
+
+  // The edges are in order, and add up to the loss that the picture has there.
+  claim every i in 1..result.edges.size { result.edges[i - 1].point.x < result.edges[i].point.x }
+  claim result.diffraction == result.edges.sum(edge => edge.loss)
+  claim site.reading(point) == :air(result.diffraction)
+
+  edges = site.edges_to(point)
+  diffraction = edges.sum(edge => edge.loss)
+  path_loss = hundredths(site.free_space_loss(point)) + diffraction
+  field = hundredths(site.field_strength(point, 0)) - diffraction
+  Link { edges, diffraction, path_loss, field }
+}
