@@ -3,7 +3,7 @@
 // Losses and fields are in hundredths of a decibel. Each term is rounded before it's added, so the
 // figures in a report add up exactly.
 import ./deygout { Edge, Mast, Site }
-import ./geometry { Point }
+import ./geometry { Point, centimetres, metres }
 import ./terrain { Profile }
 
 pub fn hundredths(number: F64) -> Int {
@@ -13,6 +13,21 @@ pub fn hundredths(number: F64) -> Int {
 pub type Distance = Int where it >= 1  // metres from the transmitter
 
 pub data Receiver { distance: Distance, height: Mast }
+
+pub Receiver is Shown {
+  fn text(self) -> Text { "{@distance}:{metres(@height)}" }
+}
+
+pub Receiver is FromText {
+  misfit = "must be DISTANCE:HEIGHT, with whole metres from 1 and a height from 0 to 10000"
+
+  fn read(text: Str) -> Receiver? {
+    (before, some(after)) = text.cut(':') else return none
+    (distance, height) = (try Distance.of(try before.to_int()), try after.to_float())
+    if not (0.0 <= height <= 10_000.0) { return none }
+    Receiver { distance, height: try centimetres(height) }
+  }
+}
 
 pub fn Receiver.is_on(self, profile: Profile) -> Bool { @distance <= profile.length_in_metres() }
 

@@ -1,4 +1,4 @@
-// The command: reads its options and the profile, and writes the picture.
+// The command: reads its options and the profile, and writes the picture and the report.
 import cli
 import io
 import system
@@ -6,6 +6,8 @@ import ./canvas { Canvas, Side }
 import ./chart
 import ./deygout { Depth, Megahertz, Site }
 import ./geometry { centimetres }
+import ./link { Receiver }
+import ./report
 import ./section { View }
 import ./terrain { Profile, Spacing }
 
@@ -13,6 +15,7 @@ type MastMetres = F64 where 0.0 <= it <= 10_000.0, "must be from 0 to 10000"
 type TopMetres = F64 where -10_000.0 <= it <= 30_000.0, "must be from -10000 to 30000"
 
 // Draws the field strength behind ridges as a PPM picture, by Deygout's method.
+// With --at, it prints a link report, and draws only if --out is given.
 // PROFILE has one height in metres on each line, starting under the transmitter.
 data Options {
   profile: cli.FileOrDash,
@@ -24,6 +27,8 @@ data Options {
   width: Side = 1200,     // the picture's width
   height: Side = 600,     // the picture's height
   out: cli.File?,         // where to save the picture, in place of standard output
+  // a receiver to report on, in metres from the transmitter and above the ground
+  at: List<Receiver>,
 }
 
 Options is cli.Cli {
@@ -35,14 +40,18 @@ Options is cli.Cli {
   top as "--top METRES",
   width as "--width PIXELS",
   height as "--height PIXELS",
-  out as "-o --out FILE"
+  out as "-o --out FILE",
+  at as "--at DISTANCE:HEIGHT"
 }
+
+fn Options.has_report(self) -> Bool { not @at.is_empty() }
+fn Options.has_picture(self) -> Bool { @at.is_empty() or @out is not none }
 
 // Each case holds the message for the user.
 type Failure = refused(Text) | write_failed(Text)
 
-fn write_failure(error: io.Error) -> Failure {
-  :write_failed("couldn't write the picture: {error}")
+fn write_failure(what: Str, error: io.Error) -> Failure {
+  :write_failed("couldn't write the {what}: {error}")
 }
 
 // A standard stream may be redirected to a file, which these names then lead to.
@@ -56,13 +65,33 @@ fn check_destination(profile: Path?, out: Path?) {
     fail Failure.refused("a picture can't be shown here, so name a file with --out")
   }
 
+  _ = check_profile_is_kept(profile, out, "picture")
+}
+
+// Returns what the system knows of the destination.
+fn check_profile_is_kept(profile: Path?, out: Path?, what: Str) -> io.Stat? {
   input = io.stat(source_name(profile)) catch e { fail Failure.refused("{e}") }
-  output = io.stat(destination_name(out)) catch e { fail write_failure(e) }
-  (some(source), some(destination)) = (input, output) else return
+  output = io.stat(destination_name(out)) catch e { fail write_failure(what, e) }
 
   // A terminal or a socket may be both, and holds nothing to lose.
-  if source.kind is :file and source.is_same_file(destination) {
-    fail Failure.refused("the picture would overwrite the profile")
+  if (input, output) is (some(source), some(destination))
+      and source.kind is :file
+      and source.is_same_file(destination) {
+    fail Failure.refused("the {what} would overwrite the profile")
+  }
+
+  output
+}
+
+fn check_report_destination(profile: Path?, out: Path?) {
+  printed = check_profile_is_kept(profile, none, "report") else return
+  path = out else return
+  saved = (io.stat(path) catch e { fail write_failure("picture", e) }) else return
+
+  // The two would be mixed even in a pipe or on a terminal, but /dev/null can take both.
+  if saved.is_same_file(printed)
+      and (saved.kind is not :char_device or Terminal.is_terminal(:output)) {
+    fail Failure.refused("the report would go to the picture's file")
   }
 }
 
@@ -85,7 +114,14 @@ fn option_in_centimetres(metres: F64) -> Int {
   centimetres(metres) else panic("an option's range is checked when it's read")
 }
 
-fn draw(options: Options, take profile: Profile) -> Canvas {
+data Outputs { picture: Canvas?, report: Text? }
+
+fn outputs(options: Options, take profile: Profile) -> Outputs {
+  claim if succeeds {
+    (result.picture is not none) == options.has_picture()
+      and (result.report is not none) == options.has_report()
+  }
+
   // The method gets the depth and the rest just as they were asked for.
   claim before chart.draw(drawn, _, width, height) {
     drawn.depth == options.depth
@@ -94,10 +130,27 @@ fn draw(options: Options, take profile: Profile) -> Canvas {
       and (width, height) == (options.width, options.height)
   }
 
+  claim before report.text(reported, receivers) {
+    reported.depth == options.depth
+      and reported.frequency == options.frequency
+      and reported.profile == profile
+      and receivers == options.at
+  }
+
+  if not options.at.all(receiver => receiver.is_on(profile)) {
+    fail Failure.refused("--at must be within the profile's {profile.length_in_metres()} m")
+  }
+
   site = Site(profile, option_in_centimetres(options.tx_height), options.frequency, options.depth)
   view = View.of(site, options.top.map(top => geometry.Y(option_in_centimetres(top))))
     else fail Failure.refused("--top must be above the lowest ground")
-  chart.draw(site, view, options.width, options.height)
+  var made = Outputs { picture: none, report: none }
+  if options.has_report() { made.report = report.text(site, options.at) }
+  if options.has_picture() {
+    made.picture = chart.draw(site, view, options.width, options.height)
+  }
+
+  made
 }
 
 fn run(options: Options) {
@@ -119,10 +172,48 @@ fn run(options: Options) {
     }
   }
 
-  check_destination(options.profile.path(), options.out?.path())
-  picture = draw(options, read_profile(options.profile.path(), options.spacing))
-  io.save_or_print(options.out?.path(), add => add(picture.to_ppm())) catch e {
-    fail write_failure(e)
+  // Nor does the report, which has standard output to itself.
+  claim before io.save_or_print(out, _) { options.at.size == 0 or out is not none }
+  claim before io.write_stdout(_) {
+    any io.stat(to) returned output {
+      identical(to, destination_name(none))
+        and any io.stat(from) returned input {
+          identical(from, source_name(options.profile.path()))
+            and if (input, output) is (some(profile), some(printed)) and profile.kind is :file {
+              (profile.device, profile.inode) != (printed.device, printed.inode)
+            }
+        }
+        and if options.out is some(out) {
+          any io.stat(name) returned saved {
+            identical(name, out.path())
+              and if (saved, output) is (some(picture), some(printed))
+                  and picture.kind is not :char_device {
+                    (picture.device, picture.inode) != (printed.device, printed.inode)
+                  }
+          }
+        }
+    }
+  }
+
+  if options.has_picture() {
+    check_destination(options.profile.path(), options.out?.path())
+  }
+
+  if options.has_report() {
+    check_report_destination(options.profile.path(), options.out?.path())
+  }
+
+  made = outputs(options, read_profile(options.profile.path(), options.spacing))
+
+  // The picture goes first, so that it's saved even if the report's reader stops early.
+  if made.picture is some(picture) {
+    io.save_or_print(options.out?.path(), add => add(picture.to_ppm())) catch e {
+      fail write_failure("picture", e)
+    }
+  }
+
+  if made.report is some(text) {
+    io.write_stdout(text) catch e { fail write_failure("report", e) }
   }
 }
 

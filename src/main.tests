@@ -234,3 +234,86 @@ test "a picture that can't be saved is reported" with scenarios {
     expect result.stderr.starts_with("shadow: couldn't write the picture: ")
   })
 }
+
+// The rest of these tests are of the link report.
+
+const two_ridges = "40\n0\n90\n0\n70\n0\n0\n"
+
+fn expect_report(arguments: Str, input: Str, lines: Str) {
+  with_tool(() => {
+    expect run_command(arguments, input: input) == CommandResult { stdout: "{lines}\n" }
+  })
+}
+
+test "a report lists the edges that count" with scenarios {
+  expect_report(
+    "- -s 1000 -t 20 -f 900 --at 6000:0",
+    "40\n0\n90\n0\n70\n0\n0\n",
+    """
+      receiver at 6000 m, 0.00 m up
+        edge at 2000 m: level 1, v 3.36, 23.37 dB
+        edge at 4000 m: level 2, v 1.94, 18.79 dB
+        diffraction 42.16 dB, path loss 149.26 dB, field 17.05 dBuV/m
+      """,
+  )
+}
+
+test "the report goes to a terminal too, and --out adds the picture" with scenarios {
+  with_tool(() => {
+    arguments = "ridge -t 20 -f 900 -s 500 --width 16 --height 6"
+    piped = run_command("{arguments} --at 2000:1")
+    expect piped.stdout.starts_with("receiver at 2000 m, 1.00 m up\n")
+    shown = run_command("{arguments} --at 2000:1", has_terminal: true)
+    expect shown.exit_code == 0 and shown.stdout.lines() == piped.stdout.lines()
+    expect run_command("{arguments} --at 2000:1 -o both") == piped
+    expect run_command("{arguments} -o alone") == CommandResult {}
+    expect read_file_bytes("both") is some(picture) and read_file_bytes("alone") == picture
+  })
+}
+
+test "a receiver that's malformed or out of range is refused by name" with scenarios {
+  receiver = each(
+    "6001:2",
+    "0:2",
+    "-1:2",
+    "1.5:2",
+    "99999999999999999999:2",
+    "1:-0.001",
+    "1:10000.001",
+    "1:nan",
+    "1:inf",
+    "1",
+    "1:",
+    ":2",
+    "1:2:3",
+    "''",
+  )
+  with_tool(() => {
+    result = run_command(
+      "- -s 1000 -t 20 -f 900 --at 3000:2 --at {receiver} -o out.ppm",
+      input: two_ridges,
+    )
+    expect result.exit_code == 2 and result.stdout == "" and result.stderr.contains("--at")
+    expect read_file("out.ppm") is none
+  })
+}
+
+test "a receiver may be at either end of both ranges" with scenarios {
+  with_tool(() => {
+    result = run_command("ridge -t 1 -f 1 --at 4:10000 --at 1:-0 --at 4:0.126")
+    expect result.stdout.lines().filter(line => line.starts_with("receiver")) == [
+      "receiver at 4 m, 10000.00 m up",
+      "receiver at 1 m, 0.00 m up",
+      "receiver at 4 m, 0.13 m up",
+    ]
+  })
+}
+
+test "there's no report if the top is refused or the picture can't be saved" with scenarios {
+  with_tool(() => {
+    expect run_command("ridge -t 1 -f 1 --at 4:1 --top 0")
+      == refusal("--top must be above the lowest ground")
+    result = run_command("ridge -t 1 -f 1 --at 4:1 --width 2 --height 1 -o missing/p")
+    expect result.exit_code == 3 and result.stdout == ""
+  })
+}

@@ -59,6 +59,32 @@ for profile in ridge soft hard '- < ridge' '- <> hard' '/dev/stdin < ridge'; do
   done
 done
 
+# Nor can the report reach the profile's file, or the picture's.
+for profile in ridge soft hard '- < ridge'; do
+  for route in '>> ridge' '1<> soft' '-o saved.ppm >> hard'; do
+    expect_exit 2 sh -c "\"\$PROGRAM\" $profile -t 20 -f 900 --at 4:2 $route"
+    expect_text err 'report would overwrite the profile'
+    [ "$(tr '\n' ' ' < ridge)" = '0 0 90 0 0 ' ]
+  done
+done
+
+report='"$PROGRAM" ridge -t 20 -f 900 --at 4:2 --width 2 --height 1'
+echo kept > other
+ln -s other alias
+for route in '-o other >> other' '-o alias 1<> other' '-o /dev/stdout >> other'; do
+  expect_exit 2 sh -c "$report $route"
+  expect_text err "picture's file"
+  [ "$(cat other)" = kept ]
+done
+
+expect_exit 0 sh -c "$report -o /dev/stdout | wc -c"
+expect_text err "picture's file"
+[ "$(cat out)" -eq 0 ]
+expect_exit 0 sh -c "$report -o /dev/null > /dev/null"
+
+expect_exit 3 sh -c "$report > /dev/full"
+expect_text err "couldn't write the report"
+
 # A device or a socket may be both input and output, since it holds nothing to lose.
 expect_exit 2 sh -c '"$PROGRAM" - -t 20 -f 900 < /dev/null > /dev/null'
 expect_text err 'at least two heights'

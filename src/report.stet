@@ -1,0 +1,29 @@
+// The link report's text.
+import ./deygout { Edge, Site }
+import ./link { Link, Receiver, hundredths }
+
+type TwoPlaces = Decimal(2)
+
+// It starts from a whole number, so it's never -0.00.
+fn two_places(count: Int) -> Text { TwoPlaces.units(count).text() }
+
+fn edge_line(site: Site, edge: Edge) -> Text {
+  distance = edge.point.x / site.profile.stride * site.profile.spacing
+  v = two_places(hundredths(site.fresnel_parameter(edge.ray, edge.point)))
+  "  edge at {distance} m: level {edge.level}, v {v}, {two_places(edge.loss)} dB\n"
+}
+
+fn receiver_lines(site: Site, receiver: Receiver) -> Text {
+  Link { edges, diffraction, path_loss, field } = Link.to(site, receiver.point(site.profile))
+  var lines = "receiver at {receiver.distance} m, {two_places(receiver.height)} m up\n"
+  for edge in edges { lines.add(edge_line(site, edge)) }
+  lines.add("  diffraction {two_places(diffraction)} dB, path loss {two_places(path_loss)} dB, ")
+  lines.add("field {two_places(field)} dBuV/m\n")
+  lines
+}
+
+pub fn text(site: Site, receivers: [Receiver]) -> Text {
+  require receivers.all(receiver => receiver.is_on(site.profile))
+
+  receivers.map(receiver => receiver_lines(site, receiver)).join("")
+}
