@@ -5,6 +5,7 @@ import ./canvas { Canvas, Pixel, Side }
 import ./deygout { Site }
 import ./font
 import ./geometry { metres }
+import ./link { Budget }
 import ./section { Scale, Section, View }
 
 const paper = srgb(0x14161f)
@@ -67,15 +68,17 @@ fn Frame.draw_distances(self, edit canvas: Canvas, length: Int) {
   }
 }
 
-fn Frame.draw_legend(self, edit canvas: Canvas, scale: Scale) {
+fn Frame.draw_legend(self, edit canvas: Canvas, scale: Scale, budget: Budget) {
   left = @right() + 7 * @dot
   for row in 0..@rows {
     drop = (F64(row) + 0.5) / F64(@rows) * F64(scale.strongest - scale.weakest)
     canvas.fill(left, @top + row, 8 * @dot, 1, Pixel.of(scale.color(F64(scale.strongest) - drop)))
   }
 
-  for field in scale.weakest..=scale.strongest by 10 {
-    row = @row_of(field, scale.weakest, scale.strongest)
+  // The colors stay put, and the power slides the numbers along them.
+  (low, high) = (100 * scale.weakest + budget.power, 100 * scale.strongest + budget.power)
+  for field in 10 * low.ceil_div(1000)..=high.floor_div(100) by 10 {
+    row = @row_of(100 * field, low, high)
     canvas.fill(left + 8 * @dot, row, 2 * @dot, 1, ink)
     @write(edit canvas, "{field}", left + 12 * @dot, row)
   }
@@ -92,19 +95,33 @@ fn Frame.draw_mast(self, edit canvas: Canvas, site: Site, view: View) {
   }
 }
 
-fn Frame.draw_titles(self, edit canvas: Canvas, site: Site) {
-  mast = metres(site.antenna.y - site.profile.heights[0])
-  @write(
-    edit canvas,
-    "{site.frequency.round_to(6)} MHz, mast {mast} m, depth {site.depth}",
-    @left,
-    9 * @dot,
-  )
-  unit = "dBµV/m at 1 W EIRP"
-  @write(edit canvas, unit, canvas.width - (font.width(unit) + 10) * @dot, 9 * @dot)
+fn legend_title(budget: Budget) -> Text {
+  power = if budget.power == 0 { "1 W" } else { "{F64(budget.power) / 100.0} dBW" }
+  "dBµV/m at {power} EIRP"
 }
 
-pub fn draw(take site: Site, view: View, width: Side, height: Side) -> Canvas {
+fn Frame.draw_titles(self, edit canvas: Canvas, site: Site, budget: Budget) {
+  mast = metres(site.antenna.y - site.profile.heights[0])
+  settings = "{site.frequency.round_to(6)} MHz, mast {mast} m, depth {site.depth}"
+  unit = legend_title(budget)
+  unit_left = canvas.width - (font.width(unit) + 10) * @dot
+  if @left + font.width("{settings}   ") * @dot <= unit_left {
+    @write(edit canvas, settings, @left, 9 * @dot)
+    @write(edit canvas, unit, unit_left, 9 * @dot)
+  } else {
+    // The lower line stops short of the legend's top number.
+    @write(edit canvas, settings, @left, 5 * @dot)
+    @write(edit canvas, unit, @right() + (15 - font.width(unit)) * @dot, 15 * @dot)
+  }
+}
+
+pub fn draw(
+  take site: Site,
+  view: View,
+  width: Side,
+  height: Side,
+  budget: Budget = Budget {},
+) -> Canvas {
   scale = Scale.of(site)
   frame = Frame.of(width, height) else {
     section = Section { site, view, scale, columns: width, rows: height }
@@ -119,8 +136,8 @@ pub fn draw(take site: Site, view: View, width: Side, height: Side) -> Canvas {
 
   frame.draw_heights(edit canvas, view)
   frame.draw_distances(edit canvas, section.site.profile.length_in_metres())
-  frame.draw_legend(edit canvas, scale)
+  frame.draw_legend(edit canvas, scale, budget)
   frame.draw_mast(edit canvas, section.site, view)
-  frame.draw_titles(edit canvas, section.site)
+  frame.draw_titles(edit canvas, section.site, budget)
   canvas
 }

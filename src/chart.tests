@@ -35,6 +35,7 @@ test "any site can be labeled" (
   frequency: Megahertz,
   depth: Depth,
   top: Y?,
+  budget: Budget,
 ) {
   site = Site(Profile(copy heights[..], spacing), mast, frequency, depth)
   view = View.of(site, top) else return
@@ -42,9 +43,9 @@ test "any site can be labeled" (
   var canvas = Canvas(1, 1, (_, _) => paper)
   frame.draw_heights(edit canvas, view)
   frame.draw_distances(edit canvas, site.profile.length_in_metres())
-  frame.draw_legend(edit canvas, Scale.of(site))
+  frame.draw_legend(edit canvas, Scale.of(site), budget)
   frame.draw_mast(edit canvas, site, view)
-  frame.draw_titles(edit canvas, site)
+  frame.draw_titles(edit canvas, site, budget)
 }
 
 // The antenna is 30 m up on the first sample, and the view is one metre to a row.
@@ -199,4 +200,42 @@ test "a color that's looked up in the legend gives the field that's worked out b
 
 fn difference(a: Pixel, b: Pixel) -> Int {
   (Int(a.red) - b.red).abs() + (Int(a.green) - b.green).abs() + (Int(a.blue) - b.blue).abs()
+}
+
+fn captions(canvas: Canvas, row: Int, dot: Int = 1) -> List<Text> {
+  labels.on_row(canvas, row * dot, 0, canvas.width, dot, ink).map(label => label.text)
+}
+
+// At one watt the legend runs from 80 down to -20, over 162 rows.
+test "the power moves the legend's numbers and is in the caption, but changes no color" {
+  (power, caption, first_row, numbers) = each(
+    (1000, "10 dBW", 0, "90 80 70 60 50 40 30 20 10 0 -10"),
+    (-350, "-3.5 dBW", 10, "70 60 50 40 30 20 10 0 -10 -20"),
+    (1, "0.01 dBW", 0, "80 70 60 50 40 30 20 10 0 -10"),
+    (-10_000, "-100 dBW", 0, "-20 -30 -40 -50 -60 -70 -80 -90 -100 -110 -120"),
+  )
+  site = Site(Profile([2000, 9000, 0], 6000), 3050, 433.92, 3)
+  view = View { bottom: -6200, top: 10_000 }
+  (plain, canvas) = (draw(site, view, 480, 200), draw(site, view, 480, 200, Budget { power }))
+  frame = Frame.of(480, 200) else panic("it has margins")
+  expect captions(canvas, 9) == ["433.92 MHz, mast 30.5 m, depth 3", "dBµV/m at {caption} EIRP"]
+  ticks = legend_ticks(canvas, frame)
+  expect ticks[0].0 == first_row and ticks.map(tick => tick.1).join(" ") == numbers
+  for row in frame.top..200 {
+    for column in 0..frame.right() + 15 { expect canvas.get(column, row) == plain.get(column, row) }
+  }
+}
+
+test "captions that don't fit on one line take two" {
+  site = Site(Profile([0, 0], 1000), 999_999, 2_999_999.999999, 100)
+  dot = each(1, 2, 3)
+  var (canvas, frame) = blank(480 * dot, 240 * dot)
+  frame.draw_titles(edit canvas, site, Budget { power: -9999 })
+  expect captions(canvas, 5, dot) == ["2999999.999999 MHz, mast 9999.99 m, depth 100"]
+  expect captions(canvas, 15, dot) == ["dBµV/m at -99.99 dBW EIRP"]
+
+  // At one watt they always fit.
+  (canvas, frame) = blank(480 * dot, 240 * dot)
+  frame.draw_titles(edit canvas, site, Budget {})
+  expect captions(canvas, 9, dot).size == 2
 }

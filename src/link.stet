@@ -10,6 +10,15 @@ pub fn hundredths(number: F64) -> Int {
   (number * 100.0).round().to_int() else panic("the options' ranges keep every figure finite")
 }
 
+pub type Power = Int where -10_000 <= it <= 10_000  // hundredths of a dBW
+
+pub data Budget { power: Power = 0 }
+
+// The field that's left, given the free-space field of one watt in dBµV/m.
+pub fn Budget.field(self, free_space: F64, diffraction: Int) -> Int {
+  hundredths(free_space) + @power - diffraction
+}
+
 pub type Distance = Int where it >= 1  // metres from the transmitter
 
 pub data Receiver { distance: Distance, height: Mast }
@@ -42,7 +51,7 @@ pub fn Receiver.point(self, profile: Profile) -> Point {
 
 pub data Link { edges: List<Edge>, diffraction: Int, path_loss: Int, field: Int }
 
-pub fn Link.to(site: Site, point: Point) -> Link {
+pub fn Link.to(site: Site, budget: Budget, point: Point) -> Link {
   proved require not site.profile.is_below_ground(point)
 
   // The edges are in order, and add up to the loss that the picture has there.
@@ -53,6 +62,6 @@ pub fn Link.to(site: Site, point: Point) -> Link {
   edges = site.edges_to(point)
   diffraction = edges.sum(edge => edge.loss)
   path_loss = hundredths(site.free_space_loss(point)) + diffraction
-  field = hundredths(site.field_strength(point, 0)) - diffraction
+  field = budget.field(site.field_strength(point, 0), diffraction)
   Link { edges, diffraction, path_loss, field }
 }

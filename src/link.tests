@@ -2,7 +2,7 @@ import ./deygout { Depth, Megahertz }
 import ./terrain { Height, Spacing }
 
 fn link_to(site: Site, distance: Distance, height: Mast) -> Link {
-  Link.to(site, Receiver { distance, height }.point(site.profile))
+  Link.to(site, Budget {}, Receiver { distance, height }.point(site.profile))
 }
 
 test "a receiver stands on the ground, which is rounded up" {

@@ -6,13 +6,14 @@ import ./canvas { Canvas, Side }
 import ./chart
 import ./deygout { Depth, Megahertz, Site }
 import ./geometry { centimetres }
-import ./link { Receiver }
+import ./link { Budget, Receiver, hundredths }
 import ./report
 import ./section { View }
 import ./terrain { Profile, Spacing }
 
 type MastMetres = F64 where 0.0 <= it <= 10_000.0, "must be from 0 to 10000"
 type TopMetres = F64 where -10_000.0 <= it <= 30_000.0, "must be from -10000 to 30000"
+type PowerDbw = F64 where -100.0 <= it <= 100.0, "must be from -100 to 100"
 
 // Draws the field strength behind ridges as a PPM picture, by Deygout's method.
 // With --at, it prints a link report, and draws only if --out is given.
@@ -27,8 +28,8 @@ data Options {
   width: Side = 1200,     // the picture's width
   height: Side = 600,     // the picture's height
   out: cli.File?,         // where to save the picture, in place of standard output
-  // a receiver to report on, in metres from the transmitter and above the ground
-  at: List<Receiver>,
+  at: List<Receiver>,     // a receiver, in metres from the transmitter and above the ground
+  power: PowerDbw = 0.0,  // the transmitter's EIRP
 }
 
 Options is cli.Cli {
@@ -41,9 +42,11 @@ Options is cli.Cli {
   width as "--width PIXELS",
   height as "--height PIXELS",
   out as "-o --out FILE",
-  at as "--at DISTANCE:HEIGHT"
+  at as "--at DISTANCE:HEIGHT",
+  power as "--power DBW"
 }
 
+fn Options.budget(self) -> Budget { Budget { power: hundredths(@power) } }
 fn Options.has_report(self) -> Bool { not @at.is_empty() }
 fn Options.has_picture(self) -> Bool { @at.is_empty() or @out is not none }
 
@@ -123,17 +126,19 @@ fn outputs(options: Options, take profile: Profile) -> Outputs {
   }
 
   // The method gets the depth and the rest just as they were asked for.
-  claim before chart.draw(drawn, _, width, height) {
+  claim before chart.draw(drawn, _, width, height, budget) {
     drawn.depth == options.depth
       and drawn.frequency == options.frequency
       and drawn.profile == profile
       and (width, height) == (options.width, options.height)
+      and budget == options.budget()
   }
 
-  claim before report.text(reported, receivers) {
+  claim before report.text(reported, budget, receivers) {
     reported.depth == options.depth
       and reported.frequency == options.frequency
       and reported.profile == profile
+      and budget == options.budget()
       and receivers == options.at
   }
 
@@ -145,9 +150,12 @@ fn outputs(options: Options, take profile: Profile) -> Outputs {
   view = View.of(site, options.top.map(top => geometry.Y(option_in_centimetres(top))))
     else fail Failure.refused("--top must be above the lowest ground")
   var made = Outputs { picture: none, report: none }
-  if options.has_report() { made.report = report.text(site, options.at) }
+  if options.has_report() {
+    made.report = report.text(site, options.budget(), options.at)
+  }
+
   if options.has_picture() {
-    made.picture = chart.draw(site, view, options.width, options.height)
+    made.picture = chart.draw(site, view, options.width, options.height, options.budget())
   }
 
   made

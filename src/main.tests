@@ -189,6 +189,9 @@ test "an option that's out of range is refused by name" with scenarios {
     ("-t 1 -f 1 -d 101", "--depth"),
     ("-t 1 -f 1 --top 30000.01", "--top"),
     ("-t 1 -f 1 --height 16385", "--height"),
+    ("-t 1 -f 1 --power 100.001", "--power"),
+    ("-t 1 -f 1 --power -100.01 --at 1:1", "--power"),
+    ("-t 1 -f 1 --power nan", "--power"),
   )
   with_tool(() => {
     result = run_command("ridge {arguments}")
@@ -316,4 +319,23 @@ test "there's no report if the top is refused or the picture can't be saved" wit
     result = run_command("ridge -t 1 -f 1 --at 4:1 --width 2 --height 1 -o missing/p")
     expect result.exit_code == 3 and result.stdout == ""
   })
+}
+
+test "receivers come in the order given, and the power adds to each field" with scenarios {
+  expect_report(
+    "- -s 1000 -t 30 -f 150 --at 700:5 --at 4000:40 --at 3333:0 --at 2000:1.5 --power -3.5",
+    "0\n0\n20\n0\n7\n",
+    """
+      receiver at 700 m, 5.00 m up
+        diffraction 0.00 dB, path loss 72.88 dB, field 74.36 dBuV/m
+      receiver at 4000 m, 40.00 m up
+        edge at 2000 m: level 1, v -0.59, 1.34 dB
+        diffraction 1.34 dB, path loss 89.35 dB, field 57.89 dBuV/m
+      receiver at 3333 m, 0.00 m up
+        edge at 2000 m: level 1, v 0.23, 8.05 dB
+        diffraction 8.05 dB, path loss 94.48 dB, field 52.76 dBuV/m
+      receiver at 2000 m, 1.50 m up
+        diffraction 0.00 dB, path loss 81.99 dB, field 65.25 dBuV/m
+      """,
+  )
 }

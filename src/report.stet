@@ -1,6 +1,6 @@
 // The link report's text.
 import ./deygout { Edge, Site }
-import ./link { Link, Receiver, hundredths }
+import ./link { Budget, Link, Receiver, hundredths }
 
 type TwoPlaces = Decimal(2)
 
@@ -13,8 +13,9 @@ fn edge_line(site: Site, edge: Edge) -> Text {
   "  edge at {distance} m: level {edge.level}, v {v}, {two_places(edge.loss)} dB\n"
 }
 
-fn receiver_lines(site: Site, receiver: Receiver) -> Text {
-  Link { edges, diffraction, path_loss, field } = Link.to(site, receiver.point(site.profile))
+fn receiver_lines(site: Site, budget: Budget, receiver: Receiver) -> Text {
+  Link { edges, diffraction, path_loss, field } =
+    Link.to(site, budget, receiver.point(site.profile))
   var lines = "receiver at {receiver.distance} m, {two_places(receiver.height)} m up\n"
   for edge in edges { lines.add(edge_line(site, edge)) }
   lines.add("  diffraction {two_places(diffraction)} dB, path loss {two_places(path_loss)} dB, ")
@@ -22,8 +23,8 @@ fn receiver_lines(site: Site, receiver: Receiver) -> Text {
   lines
 }
 
-pub fn text(site: Site, receivers: [Receiver]) -> Text {
+pub fn text(site: Site, budget: Budget, receivers: [Receiver]) -> Text {
   require receivers.all(receiver => receiver.is_on(site.profile))
 
-  receivers.map(receiver => receiver_lines(site, receiver)).join("")
+  receivers.map(receiver => receiver_lines(site, budget, receiver)).join("")
 }
