@@ -72,7 +72,9 @@ fn Frame.draw_legend(self, edit canvas: Canvas, scale: Scale, budget: Budget) {
   left = @right() + 7 * @dot
   for row in 0..@rows {
     drop = (F64(row) + 0.5) / F64(@rows) * F64(scale.strongest - scale.weakest)
-    canvas.fill(left, @top + row, 8 * @dot, 1, Pixel.of(scale.color(F64(scale.strongest) - drop)))
+    field = F64(scale.strongest) - drop
+    color = scale.color(field, budget.accepts(budget.field(field, 0)))
+    canvas.fill(left, @top + row, 8 * @dot, 1, Pixel.of(color))
   }
 
   // The colors stay put, and the power slides the numbers along them.
@@ -97,7 +99,9 @@ fn Frame.draw_mast(self, edit canvas: Canvas, site: Site, view: View) {
 
 fn legend_title(budget: Budget) -> Text {
   power = if budget.power == 0 { "1 W" } else { "{F64(budget.power) / 100.0} dBW" }
-  "dBµV/m at {power} EIRP"
+  title = "dBµV/m at {power} EIRP"
+  need = budget.need else return title
+  "{title}, need {F64(need) / 100.0}"
 }
 
 fn Frame.draw_titles(self, edit canvas: Canvas, site: Site, budget: Budget) {
@@ -124,11 +128,11 @@ pub fn draw(
 ) -> Canvas {
   scale = Scale.of(site)
   frame = Frame.of(width, height) else {
-    section = Section { site, view, scale, columns: width, rows: height }
+    section = Section { site, view, scale, columns: width, rows: height, budget }
     return Canvas(width, height, (column, row) => section.color(column, row))
   }
 
-  section = Section { site, view, scale, columns: frame.columns, rows: frame.rows }
+  section = Section { site, view, scale, columns: frame.columns, rows: frame.rows, budget }
   var canvas = Canvas(width, height, (column, row) => {
     is_inside = frame.left <= column < frame.right() and frame.top <= row < frame.bottom()
     if is_inside { section.color(column - frame.left, row - frame.top) } else { paper }

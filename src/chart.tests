@@ -230,12 +230,29 @@ test "captions that don't fit on one line take two" {
   site = Site(Profile([0, 0], 1000), 999_999, 2_999_999.999999, 100)
   dot = each(1, 2, 3)
   var (canvas, frame) = blank(480 * dot, 240 * dot)
-  frame.draw_titles(edit canvas, site, Budget { power: -9999 })
+  frame.draw_titles(edit canvas, site, Budget { power: -9999, need: -19_999 })
   expect captions(canvas, 5, dot) == ["2999999.999999 MHz, mast 9999.99 m, depth 100"]
-  expect captions(canvas, 15, dot) == ["dBµV/m at -99.99 dBW EIRP"]
+  expect captions(canvas, 15, dot) == ["dBµV/m at -99.99 dBW EIRP, need -199.99"]
 
-  // At one watt they always fit.
+  // At one watt and with no need, they always fit.
   (canvas, frame) = blank(480 * dot, 240 * dot)
   frame.draw_titles(edit canvas, site, Budget {})
   expect captions(canvas, 9, dot).size == 2
+}
+
+// At 10 dBW the legend runs from 90 down to -10 over 162 rows, so 40 is after the 81st.
+test "the legend is grey below the need, which the caption gives" {
+  site = Site(Profile([2000, 9000, 0], 6000), 2000, 900.0, 2)
+  view = View { bottom: -6200, top: 10_000 }
+  plain = draw(site, view, 480, 200)
+  canvas = draw(site, view, 480, 200, Budget { power: 1000, need: 4000 })
+  expect captions(canvas, 9) == ["900 MHz, mast 20 m, depth 2", "dBµV/m at 10 dBW EIRP, need 40"]
+  for row in 20..182 {
+    pixel = canvas.get(444, row)
+    expect if row < 20 + 81 {
+      pixel == plain.get(444, row)
+    } else {
+      pixel.red == pixel.green == pixel.blue
+    }
+  }
 }

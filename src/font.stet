@@ -36,6 +36,7 @@ table glyph(char: Char) -> [u8; 7]? {
   'h'  => [0x10, 0x10, 0x16, 0x19, 0x11, 0x11, 0x11]
   'k'  => [0x10, 0x10, 0x12, 0x14, 0x18, 0x14, 0x12]
   'm'  => [0x00, 0x00, 0x1a, 0x15, 0x15, 0x15, 0x15]
+  'n'  => [0x00, 0x00, 0x16, 0x19, 0x11, 0x11, 0x11]
   'p'  => [0x1e, 0x11, 0x11, 0x11, 0x1e, 0x10, 0x10]
   's'  => [0x00, 0x00, 0x0f, 0x10, 0x0e, 0x01, 0x1e]
   't'  => [0x08, 0x08, 0x1c, 0x08, 0x08, 0x09, 0x06]

@@ -27,7 +27,7 @@ fn shape(char: Char) -> Int {
 // The labels that are centered on a row, and begin from column `from` up to `to`. Characters belong
 // to one label if they're side by side or a space apart.
 pub fn on_row(canvas: Canvas, row: Int, from: Int, to: Int, dot: Int, ink: Pixel) -> List<Label> {
-  chars = Map.of(",-./0123456789BEHIMPRVWadehkmpstzµ".char_list(), char => (shape(char), char))
+  chars = Map.of(",-./0123456789BEHIMPRVWadehkmnpstzµ".char_list(), char => (shape(char), char))
   var labels = List<Label>(), left = from
   while left < to {
     char = chars.get(cell(canvas, left, row - font.height * dot / 2, dot, ink)) else {

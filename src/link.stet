@@ -11,12 +11,19 @@ pub fn hundredths(number: F64) -> Int {
 }
 
 pub type Power = Int where -10_000 <= it <= 10_000  // hundredths of a dBW
+pub type Need = Int where -20_000 <= it <= 20_000   // hundredths of a dBµV/m
 
-pub data Budget { power: Power = 0 }
+pub data Budget { power: Power = 0, need: Need? = none }
 
 // The field that's left, given the free-space field of one watt in dBµV/m.
 pub fn Budget.field(self, free_space: F64, diffraction: Int) -> Int {
   hundredths(free_space) + @power - diffraction
+}
+
+// Any field will do if no need is given.
+pub fn Budget.accepts(self, field: Int) -> Bool {
+  need = @need else return true
+  field >= need
 }
 
 pub type Distance = Int where it >= 1  // metres from the transmitter
@@ -64,4 +71,9 @@ pub fn Link.to(site: Site, budget: Budget, point: Point) -> Link {
   path_loss = hundredths(site.free_space_loss(point)) + diffraction
   field = budget.field(site.field_strength(point, 0), diffraction)
   Link { edges, diffraction, path_loss, field }
+}
+
+// The same verdict as a link's, for a point whose loss is already known.
+pub fn is_served(site: Site, budget: Budget, point: Point, diffraction: Int) -> Bool {
+  budget.need is none or budget.accepts(budget.field(site.field_strength(point, 0), diffraction))
 }

@@ -14,6 +14,7 @@ import ./terrain { Profile, Spacing }
 type MastMetres = F64 where 0.0 <= it <= 10_000.0, "must be from 0 to 10000"
 type TopMetres = F64 where -10_000.0 <= it <= 30_000.0, "must be from -10000 to 30000"
 type PowerDbw = F64 where -100.0 <= it <= 100.0, "must be from -100 to 100"
+type NeedField = F64 where -200.0 <= it <= 200.0, "must be from -200 to 200"
 
 // Draws the field strength behind ridges as a PPM picture, by Deygout's method.
 // With --at, it prints a link report, and draws only if --out is given.
@@ -30,6 +31,7 @@ data Options {
   out: cli.File?,         // where to save the picture, in place of standard output
   at: List<Receiver>,     // a receiver, in metres from the transmitter and above the ground
   power: PowerDbw = 0.0,  // the transmitter's EIRP
+  need: NeedField?,       // the least usable field, in dBµV/m
 }
 
 Options is cli.Cli {
@@ -43,10 +45,14 @@ Options is cli.Cli {
   height as "--height PIXELS",
   out as "-o --out FILE",
   at as "--at DISTANCE:HEIGHT",
-  power as "--power DBW"
+  power as "--power DBW",
+  need as "--need FIELD"
 }
 
-fn Options.budget(self) -> Budget { Budget { power: hundredths(@power) } }
+fn Options.budget(self) -> Budget {
+  Budget { power: hundredths(@power), need: @need.map(need => link.Need(hundredths(need))) }
+}
+
 fn Options.has_report(self) -> Bool { not @at.is_empty() }
 fn Options.has_picture(self) -> Bool { @at.is_empty() or @out is not none }
 

@@ -9,8 +9,8 @@ fn with_tool(scene: fn()) {
   scenarios.run(main, autostart: false, files: [("ridge", ridge)], scene)
 }
 
-// Runs the command, and gives each pixel a letter: # for terrain, and else . for a weak field,
-// o for a middling one and O for a strong one.
+// Runs the command, and gives each pixel a letter: # for terrain, - for grey, and else . for a
+// weak field, o for a middling one and O for a strong one.
 fn sketch(arguments: Str, input: Str = "") -> List<Text> {
   expect run_command("{arguments} --width 16 --height 6 -o out.ppm", input: input)
     == CommandResult {}
@@ -22,6 +22,8 @@ fn sketch(arguments: Str, input: Str = "") -> List<Text> {
 fn letter(rgb: [u8]) -> Text {
   if rgb[1] > max(rgb[0], rgb[2]) {
     "#"
+  } else if rgb[0] == rgb[1] == rgb[2] {
+    "-"
   } else if rgb[0] > 235 {
     "O"
   } else if rgb[0] > 150 {
@@ -54,6 +56,19 @@ test "a ridge casts a shadow" with scenarios {
       "OOOOOO####oooooo",
       "OOOOO######.....",
       "OOOO########....",
+    ]
+  })
+}
+
+test "the air that doesn't meet the need is grey, and the rest is as it was" with scenarios {
+  with_tool(() => {
+    expect sketch("ridge -t 20 -f 900 -s 500 {each("--need 45", "--need -55 --power -100")}") == [
+      "OOOOOOOOOOOooooo",
+      "OOOOOOOOooooooo-",
+      "OOOOOOO##-------",
+      "OOOOOO####------",
+      "OOOOO######-----",
+      "OOOO########----",
     ]
   })
 }
@@ -192,6 +207,9 @@ test "an option that's out of range is refused by name" with scenarios {
     ("-t 1 -f 1 --power 100.001", "--power"),
     ("-t 1 -f 1 --power -100.01 --at 1:1", "--power"),
     ("-t 1 -f 1 --power nan", "--power"),
+    ("-t 1 -f 1 --need 200.001", "--need"),
+    ("-t 1 -f 1 --need -200.01 --at 1:1", "--need"),
+    ("-t 1 -f 1 --need loud", "--need"),
   )
   with_tool(() => {
     result = run_command("ridge {arguments}")

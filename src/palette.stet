@@ -1,5 +1,5 @@
 // The colors of the cross-section. Only terrain is green, so it can't be mistaken for a field.
-import shading { Rgb, exp, saturate, smoothstep, sqrt, srgb }
+import shading { Rgb, exp, gray, mix, saturate, smoothstep, sqrt, srgb }
 
 // From the weakest field to the strongest. Each is lighter than the last, so it prints in gray too.
 const ramp = [
@@ -19,6 +19,13 @@ pub fn field(fraction: F32) -> Rgb {
   position = saturate(fraction) * F32(ramp.size - 1)
   index = position.to_int_clamped(0, ramp.size - 2)
   ramp[index].mix(ramp[index + 1], position - F32(index))
+}
+
+// For a field that's too weak to use. It stops short of black and white, which the ramp's own ends
+// are close to.
+pub fn unserved(fraction: F32) -> Rgb {
+  lightness = mix(0.12, 0.75, saturate(fraction))
+  gray(lightness * lightness)
 }
 
 const bedrock = srgb(0x0e1d17)

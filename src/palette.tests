@@ -29,3 +29,18 @@ test "terrain is green at every depth" {
 test "the rim reaches further down under a steep slope" {
   expect luminance(terrain(4, 5)) > 2 * luminance(terrain(4, 0))
 }
+
+fn is_grey(color: Rgb) -> Bool {
+  pixel = Pixel.of(color)
+  pixel.red == pixel.green == pixel.blue
+}
+
+test "only unserved air is grey, and it's lighter where the field is stronger" {
+  for i in 0..1000 {
+    (weaker, stronger) = (F32(i) / 1000, F32(i + 1) / 1000)
+    expect luminance(unserved(weaker)) < luminance(unserved(stronger))
+    expect is_grey(unserved(weaker)) and not is_grey(field(weaker))
+  }
+
+  expect unserved(-3) == unserved(0) and unserved(40) == unserved(1)
+}

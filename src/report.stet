@@ -20,6 +20,9 @@ fn receiver_lines(site: Site, budget: Budget, receiver: Receiver) -> Text {
   for edge in edges { lines.add(edge_line(site, edge)) }
   lines.add("  diffraction {two_places(diffraction)} dB, path loss {two_places(path_loss)} dB, ")
   lines.add("field {two_places(field)} dBuV/m\n")
+  need = budget.need else return lines
+  verdict = if budget.accepts(field) { "served" } else { "not served" }
+  lines.add("  margin {two_places(field - need)} dB, {verdict}\n")
   lines
 }
 

@@ -3,6 +3,7 @@ import shading { Rgb }
 import ./canvas { Side }
 import ./deygout { Site, free_space_field }
 import ./geometry { Point, Y }
+import ./link { Budget, Link }
 import ./palette
 
 // The heights at the section's lower and upper borders.
@@ -32,7 +33,7 @@ pub fn View.of(site: Site, top: Y?) -> View? {
   View { bottom: lowest - (chosen_top - lowest) / 12 - 1, top: chosen_top }
 }
 
-// The field strengths at the ends of the color ramp, in dBµV/m.
+// The field strengths at the ends of the color ramp, in dBµV/m for one watt.
 pub data Scale { weakest: Int, strongest: Int }
 
 // The scale depends only on the profile's length, so that pictures for different masts and
@@ -43,13 +44,21 @@ pub fn Scale.of(site: Site) -> Scale {
   Scale { weakest: 10 * tens - 70, strongest: 10 * tens + 30 }
 }
 
-pub fn Scale.color(self, field: F64) -> Rgb {
+pub fn Scale.color(self, field: F64, is_served: Bool = true) -> Rgb {
   claim never panics
 
-  palette.field(F32((field - F64(@weakest)) / (F64(@strongest) - F64(@weakest))))
+  fraction = F32((field - F64(@weakest)) / (F64(@strongest) - F64(@weakest)))
+  if is_served { palette.field(fraction) } else { palette.unserved(fraction) }
 }
 
-pub data Section { site: Site, view: View, scale: Scale, columns: Side, rows: Side }
+pub data Section {
+  site: Site,
+  view: View,
+  scale: Scale,
+  columns: Side,
+  rows: Side,
+  budget: Budget = Budget {},
+}
 
 // The middle of a pixel, to the nearest tick and centimetre.
 fn Section.point(self, column: Int, row: Int) -> Point {
@@ -90,18 +99,27 @@ fn Section.steepness(self, column: Int) -> F32 {
 pub fn Section.color(self, column: Int, row: Int) -> Rgb {
   require 0 <= column < @columns, 0 <= row < @rows
 
-  // A pixel is terrain if its middle is below the ground. Any other shows the field at its middle.
+  // A pixel is terrain if its middle is below the ground. Any other shows the field at its middle,
+  // with the loss and the verdict that a receiver there gets in the report.
   spec middle = @point(column, row)
   claim if @site.profile.is_below_ground(middle) {
     identical(result, palette.terrain(@burial(middle), @steepness(column)))
   } else {
     @site.reading(middle) is :air(loss)
-      and identical(result, @scale.color(@site.field_strength(middle, loss)))
+      and loss == Link.to(@site, @budget, middle).diffraction
+      and identical(
+        result,
+        @scale.color(
+          @site.field_strength(middle, loss),
+          @budget.accepts(Link.to(@site, @budget, middle).field),
+        ),
+      )
   }
 
   point = @point(column, row)
   match @site.reading(point) {
     :ground => palette.terrain(@burial(point), @steepness(column))
-    :air(loss) => @scale.color(@site.field_strength(point, loss))
+    :air(loss) =>
+      @scale.color(@site.field_strength(point, loss), link.is_served(@site, @budget, point, loss))
   }
 }

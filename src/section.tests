@@ -1,5 +1,7 @@
 import ./canvas { Pixel }
 import ./deygout { Mast }
+import ./link { Receiver }
+import ./report
 import ./terrain { Heights, Profile }
 
 fn site_of(heights: Heights, mast: Mast) -> Site { Site(Profile(heights, 1000), mast, 900.0, 2) }
@@ -57,6 +59,38 @@ test "a pixel is green just when its middle is below the ground" (heights: Heigh
         .is_near((F64(row) + 0.5) / 9.0 * F64(view.top - view.bottom), 0.501)
       pixel = Pixel.of(section.color(column, row))
       expect (pixel.green > max(pixel.red, pixel.blue)) == site.profile.is_below_ground(point)
+    }
+  }
+}
+
+// Each pixel's middle is at a whole metre, so a receiver can stand there. The need is that
+// receiver's field as the report prints it, or the next one up.
+test "a pixel turns grey at just the need at which the report says it isn't served" {
+  site = site_of([4000, 0, 9000, 0, 7000, 0], 2000)
+  (view, scale) = (View { bottom: -1000, top: 14_000 }, Scale.of(site))
+  plain = Section { site, view, scale, columns: 20, rows: 10 }
+  (power, excess) = (each(0, -351, 10_000), each(0, 1))
+  for column in 0..20 {
+    for row in 0..10 {
+      point = plain.point(column, row)
+      height = Mast.of(point.y - site.profile.ground_at(point.x)) else {
+        needy = Section { ..plain, budget: Budget { power, need: 20_000 } }
+        expect needy.color(column, row) == plain.color(column, row)
+        continue
+      }
+
+      receivers = [Receiver { distance: 125 + 250 * column, height }]
+      printed = report.text(site, Budget { power }, receivers).cut_text("field ").1?.cut(' ').0
+      field = printed?.to_float() else panic("the report has a field")
+      budget = Budget { power, need: link.Need(link.hundredths(field) + excess) }
+      verdict = if excess == 0 { "margin 0.00 dB, served" } else { "margin -0.01 dB, not served" }
+      expect report.text(site, budget, receivers).contains(verdict)
+      color = Section { ..plain, budget }.color(column, row)
+      expect if excess == 0 {
+        color == plain.color(column, row)
+      } else {
+        color.r == color.g == color.b
+      }
     }
   }
 }
