@@ -12,15 +12,17 @@ pub type Mast = Int where 0 <= it <= 1_000_000  // centimetres above the ground
 // The radio spectrum, from 3 kHz to 3 THz.
 pub type Megahertz = F64 where 0.003 <= it <= 3_000_000.0, "must be from 0.003 to 3000000"
 
-// A transmitter that stands on a profile's first sample.
+// A transmitter that stands on a profile's first sample. Sites that differ in their mast can share
+// the ground.
 pub type Site {
-  pub readonly profile: Profile,
+  pub readonly profile: Frozen<Profile>,
   pub readonly antenna: Point,
   pub readonly frequency: Megahertz,
   pub readonly depth: Depth,
-  ridges: Ridges,
+  ridges: Frozen<Ridges>,
 }
   claim @ridges.are_samples_of(@profile)
+  claim identical(@ridges.value, Ridges(@profile))
   claim @antenna.x == 0 and @antenna.y >= @profile.heights[0]
 
 pub fn Site.new(take profile: Profile, mast: Mast, frequency: Megahertz, depth: Depth) -> Site {
@@ -28,8 +30,14 @@ pub fn Site.new(take profile: Profile, mast: Mast, frequency: Megahertz, depth: 
   claim result.frequency == frequency and result.depth == depth
 
   antenna = Point { x: 0, y: profile.heights[0] + mast }
-  ridges = Ridges(profile)
-  Site { profile, antenna, frequency, depth, ridges }
+  ridges = Frozen.of(Ridges(profile))
+  Site { profile: Frozen.of(profile), antenna, frequency, depth, ridges }
+}
+
+pub fn Site.with_mast(self, mast: Mast) -> Site {
+  claim identical(result, Site(@profile, mast, @frequency, @depth))
+
+  Site { ..self, antenna: Point { x: 0, y: @profile.heights[0] + mast } }
 }
 
 fn Site.wavelength(self) -> F64 { 299.792458 / @frequency }

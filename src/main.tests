@@ -357,3 +357,100 @@ test "receivers come in the order given, and the power adds to each field" with 
       """,
   )
 }
+
+test "a report on two receivers, with its picture" with scenarios {
+  with_tool(() => {
+    write_file("hills.txt", two_ridges)
+    result = run_command(
+      "hills.txt -s 1000 -t 20 -f 900 --at 6000:2 --at 3000:10 --power 10 --need 40 -o out.ppm --width 16 --height 6"
+    )
+    expect result.exit_code == 0 and result.stderr == ""
+    expect read_file_bytes("out.ppm") is not none
+    expect result.stdout == """
+      receiver at 6000 m, 2.00 m up
+        edge at 2000 m: level 1, v 3.31, 23.26 dB
+        edge at 4000 m: level 2, v 1.86, 18.46 dB
+        diffraction 41.72 dB, path loss 148.82 dB, field 27.49 dBuV/m
+        margin -12.51 dB, not served
+        receiver masts: 43-300 m
+      receiver at 3000 m, 10.00 m up
+        edge at 2000 m: level 1, v 6.01, 28.41 dB
+        diffraction 28.41 dB, path loss 129.49 dB, field 46.82 dBuV/m
+        margin 6.82 dB, served
+        receiver masts: 0-300 m
+      transmitter masts: 62-300 m
+
+      """
+  })
+}
+
+test "a taller mast isn't always better" with scenarios {
+  expect_report(
+    "- -s 1000 -t 20 -f 900 --at 4000:90 --need 25",
+    "40\n90\n110\n120\n30\n",
+    """
+      receiver at 4000 m, 90.00 m up
+        edge at 1000 m: level 2, v 0.55, 10.67 dB
+        edge at 2000 m: level 1, v 1.55, 17.03 dB
+        edge at 3000 m: level 2, v 0.55, 10.67 dB
+        diffraction 38.37 dB, path loss 141.94 dB, field 24.36 dBuV/m
+        margin -0.64 dB, not served
+        receiver masts: 56-82, 92-300 m
+      transmitter masts: 0-12, 22-300 m
+      """,
+  )
+}
+
+test "a transmitter's mast has to serve every receiver" with scenarios {
+  expect_report(
+    "- -s 1000 -t 25 -f 900 --at 4000:10 --at 2000:5 --need 20",
+    "30\n100\n120\n120\n100\n",
+    """
+      receiver at 4000 m, 10.00 m up
+        edge at 1000 m: level 2, v 1.37, 16.11 dB
+        edge at 2000 m: level 1, v 2.91, 22.15 dB
+        edge at 3000 m: level 2, v 0.55, 10.67 dB
+        diffraction 48.93 dB, path loss 152.50 dB, field 13.80 dBuV/m
+        margin -6.20 dB, not served
+        receiver masts: 17-300 m
+      receiver at 2000 m, 5.00 m up
+        edge at 1000 m: level 1, v 1.10, 14.53 dB
+        diffraction 14.53 dB, path loss 112.09 dB, field 54.22 dBuV/m
+        margin 34.22 dB, served
+        receiver masts: 0-300 m
+      transmitter masts: 3-21, 39-300 m
+      """,
+  )
+}
+
+test "no mast may work" with scenarios {
+  expect_report(
+    "- -s 500 -t 10 -f 433.92 -d 3 --at 4000:3 --need 70",
+    "0\n100\n140\n160\n140\n100\n0\n0\n0\n",
+    """
+      receiver at 4000 m, 3.00 m up
+        edge at 500 m: level 2, v 3.73, 24.27 dB
+        edge at 1000 m: level 3, v 1.08, 14.41 dB
+        edge at 1500 m: level 1, v 8.48, 31.42 dB
+        edge at 2000 m: level 2, v 0.97, 13.73 dB
+        diffraction 83.83 dB, path loss 181.07 dB, field -21.10 dBuV/m
+        margin -91.10 dB, not served
+        receiver masts: none
+      transmitter masts: none
+      """,
+  )
+}
+
+test "a margin of zero is served" with scenarios {
+  expect_report(
+    "- -s 1000 -t 10 -f 150 -d 0 --at 2000:10 --power 0.25 --need 69",
+    "0\n500\n0\n",
+    """
+      receiver at 2000 m, 10.00 m up
+        diffraction 0.00 dB, path loss 81.99 dB, field 69.00 dBuV/m
+        margin 0.00 dB, served
+        receiver masts: 0-81 m
+      transmitter masts: 0-81 m
+      """,
+  )
+}

@@ -1,6 +1,7 @@
 // The link report's text.
 import ./deygout { Edge, Site }
 import ./link { Budget, Link, Receiver, hundredths }
+import ./masts { Run }
 
 type TwoPlaces = Decimal(2)
 
@@ -13,6 +14,13 @@ fn edge_line(site: Site, edge: Edge) -> Text {
   "  edge at {distance} m: level {edge.level}, v {v}, {two_places(edge.loss)} dB\n"
 }
 
+fn heights(runs: [Run]) -> Text {
+  if runs.is_empty() { return "none" }
+  parts =
+    runs.map(run => if run.first == run.last { "{run.first}" } else { "{run.first}-{run.last}" })
+  "{parts.join(", ")} m"
+}
+
 fn receiver_lines(site: Site, budget: Budget, receiver: Receiver) -> Text {
   Link { edges, diffraction, path_loss, field } =
     Link.to(site, budget, receiver.point(site.profile))
@@ -23,11 +31,14 @@ fn receiver_lines(site: Site, budget: Budget, receiver: Receiver) -> Text {
   need = budget.need else return lines
   verdict = if budget.accepts(field) { "served" } else { "not served" }
   lines.add("  margin {two_places(field - need)} dB, {verdict}\n")
+  lines.add("  receiver masts: {heights(masts.for_receiver(site, budget, receiver))}\n")
   lines
 }
 
 pub fn text(site: Site, budget: Budget, receivers: [Receiver]) -> Text {
   require receivers.all(receiver => receiver.is_on(site.profile))
 
-  receivers.map(receiver => receiver_lines(site, budget, receiver)).join("")
+  lines = receivers.map(receiver => receiver_lines(site, budget, receiver)).join("")
+  if budget.need is none { return lines }
+  "{lines}transmitter masts: {heights(masts.for_transmitter(site, budget, receivers))}\n"
 }

@@ -19,3 +19,15 @@ code=0
 [ "$code" -eq 2 ]
 grep -q 'at most 1,000,001 heights' err
 [ ! -e all_read ] || { echo 'it read on past the limit'; exit 1; }
+
+# Ten receivers on the longest profile, with every mast tried for each.
+receivers=$(seq -f '--at %.0f:10' 100000 100000 1000000)
+timeout 20 "$PROGRAM" long -t 100 -f 450 --power 100 --need -200 $receivers > report
+[ "$(grep -c '^  receiver masts: 0-300 m$' report)" -eq 10 ]
+[ "$(tail -n 1 report)" = 'transmitter masts: 0-300 m' ]
+
+# A report with every number at its limit.
+"$PROGRAM" steep -t 10000 -f 3000000 -d 100 --at 1:0 --at 4:10000 --power -100 --need 200 > report
+[ "$(tail -n 1 report)" = 'transmitter masts: none' ]
+"$PROGRAM" long -t 0 -f 0.003 -s 1000000 --at 1:0 --at 1000000000000:0 --need 0 > report
+grep -q '^receiver at 1000000000000 m' report
