@@ -1,16 +1,17 @@
-// The whole picture: the cross-section, with its axes, legend and mast in the margins. Nothing is
-// drawn over the section itself.
+// The whole picture: the cross-section, with its axes, legend, mast and marks in the margins.
+// Nothing is drawn over the section itself.
 import shading { srgb }
 import ./canvas { Canvas, Pixel, Side }
 import ./deygout { Site }
 import ./font
 import ./geometry { metres }
-import ./link { Budget }
+import ./link { Budget, Receiver }
 import ./section { Scale, Section, View }
 
 const paper = srgb(0x14161f)
 const ink = Pixel.of(srgb(0xc9ccda))
 const mast_ink = Pixel.of(srgb(0x5fd0ff))
+const receiver_ink = Pixel.of(srgb(0xffb347))
 
 // Where the section is in the picture. Everything around it is measured in the font's dots.
 data Frame { left: Int, top: Int, columns: Side, rows: Side, dot: Int }
@@ -28,6 +29,10 @@ fn Frame.bottom(self) -> Int { @top + @rows }
 // The row that shows a value, on an axis that runs up from `low` to `high`.
 fn Frame.row_of(self, value: Int, low: Int, high: Int) -> Int {
   @top + min((high - value) * @rows / (high - low), @rows - 1)
+}
+
+fn Frame.column_of(self, distance: Int, length: Int) -> Int {
+  @left + min(distance * @columns / length, @columns - 1)
 }
 
 // The multiples of a round step from `low` to `high`, with at most `most` steps in that range.
@@ -61,10 +66,20 @@ fn Frame.draw_heights(self, edit canvas: Canvas, view: View) {
 fn Frame.draw_distances(self, edit canvas: Canvas, length: Int) {
   room = max(font.width("{length / 1000} km") + 13, 60)  // Labels stay more than a space apart.
   for distance in round_values(0, length, @columns / (room * @dot)) {
-    column = @left + min(distance * @columns / length, @columns - 1)
+    column = @column_of(distance, length)
     label = if length < 2000 { "{distance} m" } else { "{F64(distance) / 1000.0} km" }
     canvas.fill(column, @bottom(), 1, 3 * @dot, ink)
     @write(edit canvas, label, column - font.width(label) * @dot / 2, @bottom() + 9 * @dot)
+  }
+}
+
+// An arrowhead under each receiver, which ends above the distances' labels.
+fn Frame.draw_receivers(self, edit canvas: Canvas, receivers: [Receiver], length: Int) {
+  for receiver in receivers {
+    column = @column_of(receiver.distance, length)
+    for i in 0..5 * @dot {
+      canvas.fill(column - i * 2 / 3, @bottom() + i, i * 2 / 3 * 2 + 1, 1, receiver_ink)
+    }
   }
 }
 
@@ -125,6 +140,7 @@ pub fn draw(
   width: Side,
   height: Side,
   budget: Budget = Budget {},
+  receivers: [Receiver] = [],
 ) -> Canvas {
   scale = Scale.of(site)
   frame = Frame.of(width, height) else {
@@ -138,8 +154,10 @@ pub fn draw(
     if is_inside { section.color(column - frame.left, row - frame.top) } else { paper }
   })
 
+  length = section.site.profile.length_in_metres()
   frame.draw_heights(edit canvas, view)
-  frame.draw_distances(edit canvas, section.site.profile.length_in_metres())
+  frame.draw_receivers(edit canvas, receivers, length)
+  frame.draw_distances(edit canvas, length)
   frame.draw_legend(edit canvas, scale, budget)
   frame.draw_mast(edit canvas, section.site, view)
   frame.draw_titles(edit canvas, section.site, budget)

@@ -256,3 +256,26 @@ test "the legend is grey below the need, which the caption gives" {
     }
   }
 }
+
+test "each receiver is marked under the section, and nothing else is covered" {
+  (width, height) = each((480, 200), (960, 480), (1440, 720))
+  site = Site(Profile([2000, 0, 0], 6000), 3050, 433.92, 0)
+  view = View { bottom: -1, top: 10_000 }  // The label of 0 m is as low as one can be.
+  receivers = [1, 3000, 4000, 12_000].map(distance => Receiver { distance, height: 0 })
+  plain = draw(site, view, width, height)
+  canvas = draw(site, view, width, height, Budget {}, receivers)
+  frame = Frame.of(width, height) else panic("it has margins")
+  var feet = List<Int>()
+  for column in 0..width {
+    for row in 0..height {
+      if canvas.get(column, row) == plain.get(column, row) { continue }
+      expect row >= frame.bottom() and plain.get(column, row) == Pixel.of(paper)
+      if row == frame.bottom() + 5 * frame.dot - 1 { feet.push(column - frame.left) }
+    }
+  }
+
+  size = feet.size / 4
+  expect size >= 5
+  expect feet.chunks(size).map(foot => foot[size / 2])
+    == [0, frame.columns / 4, frame.columns / 3, frame.columns - 1]
+}

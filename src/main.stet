@@ -132,12 +132,13 @@ fn outputs(options: Options, take profile: Profile) -> Outputs {
   }
 
   // The method gets the depth and the rest just as they were asked for.
-  claim before chart.draw(drawn, _, width, height, budget) {
+  claim before chart.draw(drawn, _, width, height, budget, receivers) {
     drawn.depth == options.depth
       and drawn.frequency == options.frequency
       and drawn.profile == profile
       and (width, height) == (options.width, options.height)
       and budget == options.budget()
+      and receivers == options.at
   }
 
   claim before report.text(reported, budget, receivers) {
@@ -161,7 +162,8 @@ fn outputs(options: Options, take profile: Profile) -> Outputs {
   }
 
   if options.has_picture() {
-    made.picture = chart.draw(site, view, options.width, options.height, options.budget())
+    made.picture =
+      chart.draw(site, view, options.width, options.height, options.budget(), options.at)
   }
 
   made

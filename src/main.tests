@@ -454,3 +454,15 @@ test "a margin of zero is served" with scenarios {
       """,
   )
 }
+
+test "the command's picture has the power, the need and the receivers" with scenarios {
+  with_tool(() => {
+    options = "--at 2000:2 --at 700:10 --power 10.004 --need 40.006 --width 480 --height 200"
+    expect run_command("ridge -s 500 -t 20 -f 900 {options} -o p").exit_code == 0
+    site = Site(Profile([0, 0, 9000, 0, 0], 500), 2000, 900.0, 2)
+    view = View.of(site, none) else panic("there's air")
+    receivers = [Receiver { distance: 2000, height: 200 }, Receiver { distance: 700, height: 1000 }]
+    expect read_file_bytes("p")
+      == chart.draw(site, view, 480, 200, Budget { power: 1000, need: 4001 }, receivers).to_ppm()
+  })
+}
