@@ -3,7 +3,7 @@
 // Losses and fields are in hundredths of a decibel. Each term is rounded before it's added, so the
 // figures in a report add up exactly.
 import ./deygout { Edge, Mast, Site }
-import ./geometry { Point, centimetres, metres }
+import ./geometry { Point, Y, centimetres, metres }
 import ./terrain { Profile }
 
 pub fn hundredths(number: F64) -> Int {
@@ -52,6 +52,12 @@ pub fn Receiver.point(self, profile: Profile) -> Point {
 
   claim not profile.is_below_ground(result)
 
+  // It's at the nearest tick, and its height is counted from the lowest centimetre of air there.
+  claim 2 * (result.x * profile.spacing - @distance * profile.stride).abs() <= profile.spacing
+  claim every y: Y {
+    profile.is_below_ground(Point { x: result.x, y }) == (y < result.y - @height)
+  }
+
   x = profile.x_at(@distance)
   Point { x, y: profile.ground_at(x) + @height }
 }
@@ -76,4 +82,34 @@ pub fn Link.to(site: Site, budget: Budget, point: Point) -> Link {
 // The same verdict as a link's, for a point whose loss is already known.
 pub fn is_served(site: Site, budget: Budget, point: Point, diffraction: Int) -> Bool {
   budget.need is none or budget.accepts(budget.field(site.field_strength(point, 0), diffraction))
+}
+
+// A report goes by a link, and a pixel by a reading and `is_served`.
+pub proof fn report_and_picture_agree(site: Site, budget: Budget, point: Point) {
+  require not site.profile.is_below_ground(point)
+
+  claim if Link.to(site, budget, point) returns link {
+    if site.reading(point) returns reading {
+      reading == :air(link.diffraction)
+        and is_served(site, budget, point, link.diffraction) == budget.accepts(link.field)
+    }
+  }
+}
+
+// The harm would be to send a planner the wrong way. So a point that's served stays served with
+// more power, a lower need or less loss.
+pub proof fn a_better_link_stays_served(
+  site: Site,
+  point: Point,
+  budget: Budget,
+  loss: Size,
+  better: Budget,
+  less: Size,
+) {
+  require better.power >= budget.power, less <= loss
+  require budget.need is some(need) and better.need is some(lower) and lower <= need
+
+  claim if is_served(site, budget, point, loss) returns true {
+    if is_served(site, better, point, less) returns verdict { verdict }
+  }
 }

@@ -466,3 +466,24 @@ test "the command's picture has the power, the need and the receivers" with scen
       == chart.draw(site, view, 480, 200, Budget { power: 1000, need: 4001 }, receivers).to_ppm()
   })
 }
+
+// The masts that are listed for this link are 56-82 and 92-300 m, and 0-12 and 22-300 m.
+test "running again at either side of each boundary agrees with the list" with scenarios {
+  (mast, height, is_served) = each(
+    (20, 55, false),
+    (20, 56, true),
+    (20, 82, true),
+    (20, 83, false),
+    (20, 91, false),
+    (20, 92, true),
+    (12, 90, true),
+    (13, 90, false),
+    (21, 90, false),
+    (22, 90, true),
+  )
+  with_tool(() => {
+    arguments = "- -s 1000 -t {mast} -f 900 --at 4000:{height} --need 25"
+    expect run_command(arguments, input: "40\n90\n110\n120\n30\n").stdout
+      .contains(if is_served { "dB, served" } else { "dB, not served" })
+  })
+}

@@ -10,13 +10,27 @@ fn serves(site: Site, budget: Budget, receiver: Receiver) -> Bool {
   budget.accepts(Link.to(site, budget, receiver.point(site.profile)).field)
 }
 
+fn serves_all(site: Site, budget: Budget, receivers: [Receiver]) -> Bool {
+  require receivers.all(receiver => receiver.is_on(site.profile))
+
+  claim result == every receiver in receivers { serves(site, budget, receiver) }
+
+  receivers.all(receiver => serves(site, budget, receiver))
+}
+
 // Whole metres, with both ends included.
 pub data Run { first: Int, last: Int }
 
 // The runs of heights that work, lowest first.
 fn runs_where(works: pure fn(Mast) -> Bool) -> List<Run> {
+  claim are_tidy(result)
+  claim every metres in 0..=300 { lists(result, metres) == works(100 * metres) }
+
   var runs = List<Run>()
-  for height in 0..=tallest {
+  for height in 0..tallest + 1 {
+    invariant are_tidy(runs) and every run in runs { run.last < height }
+    invariant every metres in 0..height { lists(runs, metres) == works(100 * metres) }
+
     if not works(100 * height) { continue }
     if edit runs.last() is some(run) and run.last == height - 1 {
       run.last = height
@@ -46,15 +60,12 @@ pub fn for_transmitter(site: Site, budget: Budget, receivers: [Receiver]) -> Lis
   // It's what a site that's made afresh with that mast would give.
   claim are_tidy(result)
   claim every metres in 0..=300 {
-    lists(result, metres) == every receiver in receivers {
-      serves(Site(site.profile, 100 * metres, site.frequency, site.depth), budget, receiver)
+    if Site(site.profile, 100 * metres, site.frequency, site.depth) returns afresh {
+      lists(result, metres) == serves_all(afresh, budget, receivers)
     }
   }
 
-  runs_where(mast => {
-    trial = site.with_mast(mast)
-    receivers.all(receiver => serves(trial, budget, receiver))
-  })
+  runs_where(mast => serves_all(site.with_mast(mast), budget, receivers))
 }
 
 spec fn lists(runs: [Run], metres: Int) -> Bool {

@@ -3,7 +3,7 @@ import shading { Rgb }
 import ./canvas { Side }
 import ./deygout { Site, free_space_field }
 import ./geometry { Point, Y }
-import ./link { Budget, Link }
+import ./link { Budget }
 import ./palette
 
 // The heights at the section's lower and upper borders.
@@ -100,18 +100,17 @@ pub fn Section.color(self, column: Int, row: Int) -> Rgb {
   require 0 <= column < @columns, 0 <= row < @rows
 
   // A pixel is terrain if its middle is below the ground. Any other shows the field at its middle,
-  // with the loss and the verdict that a receiver there gets in the report.
+  // in grey if it isn't served.
   spec middle = @point(column, row)
   claim if @site.profile.is_below_ground(middle) {
     identical(result, palette.terrain(@burial(middle), @steepness(column)))
   } else {
     @site.reading(middle) is :air(loss)
-      and loss == Link.to(@site, @budget, middle).diffraction
       and identical(
         result,
         @scale.color(
           @site.field_strength(middle, loss),
-          @budget.accepts(Link.to(@site, @budget, middle).field),
+          link.is_served(@site, @budget, middle, loss),
         ),
       )
   }
