@@ -199,7 +199,6 @@ pub proof fn depth_adds_nothing_in_plain_sight(site: Site, other: Site, receiver
 
   claim site.reading(receiver) == other.reading(receiver)
 
-  prove site.ridges.samples == other.ridges.samples
   main_edge_counts_alone(site, ray)
   main_edge_counts_alone(other, ray)
 }

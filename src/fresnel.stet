@@ -190,7 +190,6 @@ proof fn rise_is_bounded(ray: Ray, point: Point) {
 
   (rise, span) = (scaled_height(ray, point), ray.to.x - ray.from.x)
   prove -6_000_000 * span <= rise <= 6_000_000 * span
-  prove rise * rise <= 36_000_000_000_000 * span * span
   prove span <= 2 * distance_product(ray, point)  // One distance is at least half of the span.
 }
 
