@@ -2,7 +2,8 @@
 
 Draws how much of a hilltop transmitter's signal reaches the valleys behind several ridges. It reads
 a terrain profile, estimates the diffraction loss at every point above it by Deygout's method, and
-writes a PPM cross-section of field strength, with the terrain in green.
+writes a PPM cross-section of field strength, with the terrain in green. It can also report on
+the link to a receiver, and list the masts on which that link works.
 
     stet build
     tmp/main examples/three_ridges.txt --spacing 50 --tx-height 30 --frequency 150 --out shadow.ppm
@@ -24,10 +25,14 @@ the last. A missing height would move the hills, so each of these is refused by 
 | `-d`, `--depth` | Levels of edges: 0 is free space, 1 the main edge alone, 2 up to three edges | 2 |
 | `--top` | The height above sea level of the picture's top, in metres | fits the terrain |
 | `--width`, `--height` | The picture's size in pixels | 1200 by 600 |
-| `-o`, `--out` | The file to write | standard output |
+| `-o`, `--out` | The picture's file | standard output |
+| `--at` | A receiver as DISTANCE:HEIGHT, in whole metres out and 0 to 10000 metres up. It may be repeated | none |
+| `--power` | The EIRP, from -100 to 100 dBW | 0, which is 1 W |
+| `--need` | The least usable field, from -200 to 200 dBµV/m | none |
 
-The legend is in dBµV/m for 1 W EIRP, so add your own EIRP in dBW. Each edge's loss is the
-knife-edge approximation of ITU-R P.526. The earth is taken as flat.
+The legend is in dBµV/m at that power, which changes its numbers and not the colors. Air that
+doesn't meet the need is grey, and an arrowhead under the section marks each receiver. Each edge's
+loss is the knife-edge approximation of ITU-R P.526. The earth is taken as flat.
 
 The paths on either side of a main edge are its side paths. A side path's own main edge counts only
 if it's strictly above the straight line between that side path's ends. That has two limits:
@@ -37,9 +42,37 @@ if it's strictly above the straight line between that side path's ends. That has
   the loss on finely sampled hills.
 
 A picture usually takes a second or so. On a profile that's sampled every metre, a depth near 100 or
-an antenna at the foot of a long and perfectly straight slope takes far longer: 37 s for 50 km of it.
+an antenna at the foot of a long and perfectly straight slope takes far longer: 37 s for 50 km of
+it.
 
-It exits with 2 if it refuses an option or the profile, and with 3 if it can't write the picture.
+It exits with 2 if it refuses an option or the profile, and with 3 if it can't write the picture or
+the report.
+
+## The link report
+With `--at`, standard output gets a report, and a picture is drawn only if `--out` is given.
+
+    $ printf '%s\n' 40 90 110 120 30 | tmp/main - -s 1000 -t 20 -f 900 --at 4000:90 --need 25
+    receiver at 4000 m, 90.00 m up
+      edge at 1000 m: level 2, v 0.55, 10.67 dB
+      edge at 2000 m: level 1, v 1.55, 17.03 dB
+      edge at 3000 m: level 2, v 0.55, 10.67 dB
+      diffraction 38.37 dB, path loss 141.94 dB, field 24.36 dBuV/m
+      margin -0.64 dB, not served
+      receiver masts: 56-82, 92-300 m
+    transmitter masts: 0-12, 22-300 m
+
+A receiver's height is above the ground, which is rounded up to the centimetre between samples. The
+edges are those that count, and v is the Fresnel parameter. Path loss is diffraction plus the
+free-space loss. The field is the free-space field plus the power, less diffraction. Each term is
+rounded to 0.01 before it's added.
+
+The last three lines appear only with `--need`. The margin is the field less the need, and 0.00 or
+more is served. A taller mast isn't always better, so every whole height from 0 to 300 m is tried:
+- `receiver masts` are those at which that receiver is served, with the transmitter as given.
+- `transmitter masts` are those that serve all the receivers together, each at its given height.
+
+Ten receivers on the longest profile take about half a second over hills, and 6 s on one straight
+slope.
 
 ## What's proved
 - A path's main edge is a sample of the profile that's strictly between the path's ends, and one is
@@ -58,31 +91,47 @@ It exits with 2 if it refuses an option or the profile, and with 3 if it can't w
 - A point gets a loss if and only if it isn't below the ground, which runs straight between samples.
   Each pixel of the section stands for its middle, to the nearest centimetre of height and
   500,000th of the length. It has the terrain's color if that point is below the ground, and
-  otherwise the color of the field there.
+  otherwise the one that the scale gives for the field there, and for whether it's served.
+- A receiver stands within a millionth of the length of its distance, and at its height above the
+  lowest centimetre of air there. Its edges are in order, and add up to its diffraction exactly.
+- At any point in the air, a report and a pixel have the same loss, and agree on whether it's
+  served. A point that's served stays served with more power, a lower need or less loss.
+- A height from 0 to 300 m is among a receiver's masts exactly when a receiver at that height is
+  served. It's among the transmitter's exactly when a site made afresh with that mast serves every
+  receiver. No other height is, and consecutive ones are joined.
 - Working out a point's loss always ends, and can't overflow or panic, given enough stack and memory.
 - The profile's parser never accepts lines that have a height missing in one of those three ways.
   That the command gives it every line, and draws nothing once it refuses, is only tested.
 - The section reaches below the lowest ground. It ends at the chosen top, or else above the highest
   ground and the antenna.
-- The command's `draw` hands the chart the depth, frequency and size that are in its options.
+- The command hands the chart and the report the depth, frequency, power, need and receivers that
+  are in its options, and the chart its size. With `--at`, no picture is written without `--out`.
 - Without `--out`, no picture is written unless the system says that the output isn't a terminal.
 - No picture is written if the system says, at the start, that the output is the profile's file.
+- No report is written if the system says, at the start, that the output is the profile's file, or
+  that it's the picture's and isn't a character device.
 
-The proofs stop at the section's colors. Apart from the one about ending, they cover the calls that
-return, so they don't rule out a panic in reading, setting up or drawing.
+The proofs stop at the section's colors and the report's numbers. Apart from the one about ending,
+they cover the calls that return, so they don't rule out a panic in reading, setting up, drawing or
+reporting.
 
 ## What's only tested
 - The size of the Fresnel parameter, of each edge's loss and of the field strength. The proofs give
   only their order and the bounds above, and share the code that works them out. They're compared
   with cases worked by hand, and the loss with a plain version of the method over random hills.
+- The size of the path loss, the rounding of the power and the need, and that a margin of 0.00 is
+  served. The proofs about being served share that rule with the code.
+- The report's text. Its lists of masts are read back, and compared with a new report at each
+  height.
 - That a blocked path loses the same when more samples are added along the same straight slopes.
 - That terrain is green and no field is, and that a color that's looked up in the legend gives the
-  field.
-- Putting the section into the picture, the mast and the PPM file. The labels are read back out of
-  the pixels, and compared with where they stand.
+  field. That only air that isn't served is grey, and that it's lighter for a stronger field.
+- Putting the section into the picture, the mast, the marks, the legend and the PPM file. The labels
+  are read back out of the pixels, and compared with where they stand.
 - That a sound profile is accepted with all its heights, and which line a refusal names.
 - The rest of reading the profile and the options, their defaults, and that each option has its
   effect on the picture. Their ranges are checked at run time, as they're read.
-- That the profile's file is recognized behind a link or a redirection.
+- That the profile's file and the picture's are recognized behind a link or a redirection.
 - That reading stops at the first fault, the messages and the exit codes.
-- That the longest profile, and numbers at their limits, are drawn without running out of stack.
+- That the longest profile, and numbers at their limits, are drawn and reported on without running
+  out of stack.
