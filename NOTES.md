@@ -21,6 +21,14 @@ None.
     receiver as served, or every receiver for a transmitter's mast.
 11. The report and the picture agree at any point, on its loss and on whether it's served.
 12. A receiver's listed edges add up to its diffraction exactly.
+13. With `--k-factor`, each sample, receiver and pixel's point that's x metres out counts as lower by
+    x² / (2 × K × 6,371,000) m, to the nearest centimetre with a half rounded up. The heights, lines
+    and parameters in rules 2 and 6 to 8 are then those of the lowered points. Without the option,
+    nothing is lowered.
+14. The curve changes only diffraction. It moves neither the ground of rule 5 nor the picture's axes,
+    and at depth 0 a report is the same with any K that's accepted.
+15. A profile whose last sample would be lowered by more than 10,000.00 m is refused, wherever the
+    receivers are and whatever the depth.
 
 ## Other rules
 - Any sample can be a main edge, whether or not it's a crest.
@@ -39,7 +47,7 @@ None.
   legend has that end's color or grey. The legend's numbers are multiples of 10 at any power, so a
   power such as 3.5 moves their ticks.
 - The caption says 1 W for a power of 0, and otherwise gives it in dBW. It takes two lines if it
-  doesn't fit on one.
+  doesn't fit on one. It gives K as rounded, with no trailing zeros, and only if K was given.
 - A picture that's under 480 pixels wide or 200 high is just the section, with no axes or legend.
 - A height whose label wouldn't fit in the margin, such as -10000.01, gets no tick.
 - Without `--out`, the picture isn't written to a terminal. One that `--out` names is written to.
@@ -49,8 +57,9 @@ None.
   Another device, such as /dev/null, may take both the picture and the report.
 - The picture is saved before the report is printed. If it can't be saved, there's no report.
 - A receiver stands at the nearest 500,000th of the length or finer, as a pixel does, and on the
-  ground there. The report gives its distance as it was typed.
-- An option's range is checked before it's rounded, so `--power 100.001` is refused.
+  ground there. The curve lowers it by the distance at which it stands, so that it agrees with a
+  pixel there. The report gives its distance as it was typed.
+- An option's range is checked before it's rounded, so `--power 100.001` and `-k 0.099` are refused.
 - `--top` has to be above the lowest ground, and at most 30,000 m, even if no picture is drawn.
 - So that the exact comparison fits in 128 bits, a profile has 2 to 1,000,001 heights, each within
   10,000 m of sea level, and the antenna is 0 to 10,000 m above the ground.
