@@ -1,10 +1,15 @@
-// The terrain profile: reading it, and telling ground from air.
+// The terrain profile: reading it, telling ground from air, and allowing for the earth's curve.
 import ./geometry { Point, Ray, X, Y, centimetres, max_x }
 
 // In centimetres. This covers the earth, and refuses the -32768 that marks a gap in elevation data.
 pub type Height = Int where -1_000_000 <= it <= 1_000_000
 pub type Spacing = Int where 1 <= it <= 1_000_000  // metres
 
+// The earth's effective radius, in hundredths of its real one.
+pub type KFactor = Int where 10 <= it <= 10_000
+
+const earth_radius = 6_371_000  // metres
+const max_drop = 1_000_000      // centimetres
 const max_samples = max_x + 1
 const no_data = -999_900  // Other elevation data marks a gap with -9999 m.
 const indent = ascii_set(" \t")
@@ -96,17 +101,41 @@ pub type Profile {
   pub readonly heights: Heights,
   pub readonly spacing: Spacing,
   pub readonly stride: Stride,
+  pub readonly k_factor: KFactor?,  // none for a flat earth
 }
   // A tick is at most a 500,000th of the length, however few the samples are.
   claim 500_000 <= (@heights.size - 1) * @stride <= max_x
+  claim if @k_factor is some(k) { drop_at(@last_x(), @spacing, @stride, k) <= max_drop }
 
 type Stride = Int where 1 <= it <= max_x  // ticks from one sample to the next
 
 pub fn Profile.new(take heights: Heights, spacing: Spacing) -> Profile {
-  claim result.heights == heights and result.spacing == spacing
+  claim result.heights == heights and result.spacing == spacing and result.k_factor is none
 
   stride = max_x / (heights.size - 1)
-  Profile { heights, spacing, stride }
+  Profile { heights, spacing, stride, k_factor: none }
+}
+
+// The same ground on a round earth. Returns none if its last sample would be lowered too far.
+pub fn Profile.curved(take self, k_factor: KFactor) -> Profile? {
+  if drop_at(@last_x(), @spacing, @stride, k_factor) > max_drop { return none }
+  Profile { ..self, k_factor }
+}
+
+// x² / 2KR in centimetres, with a half rounded up. A tick needn't be a whole number of metres, so
+// the stride goes into the divisor, and nothing is rounded until the end.
+fn drop_at(x: X, spacing: Spacing, stride: Stride, k_factor: KFactor) -> i128 {
+  distance = i128(x) * spacing
+  divisor = i128(stride) * stride * k_factor * (2 * earth_radius)
+  (2 * 100 * 100 * distance * distance + divisor) / (2 * divisor)
+}
+
+// Where a point counts as being when edges are worked out. Nothing else allows for the curve.
+pub fn Profile.lowered(self, point: Point) -> Point {
+  proved require point.x <= @last_x(), point.y >= -1_000_000
+
+  k_factor = @k_factor else return point
+  Point { x: point.x, y: point.y - Int(drop_at(point.x, @spacing, @stride, k_factor)) }
 }
 
 pub fn Profile.sample(self, index: Int) -> Point {
