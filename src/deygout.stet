@@ -78,6 +78,7 @@ pub proof fn blocking_more_never_costs_less(
   )
 }
 
+// Its ray and its point are as the earth's curve lowers them.
 pub data Edge {
   ray: Ray,  // the path that it's the main edge of
   point: Point,
@@ -135,21 +136,24 @@ fn Site.edges(self, ray: Ray, level: Int) -> List<Edge> {
 
 // The edges that count at a point in the air, in order from the transmitter.
 pub fn Site.edges_to(self, receiver: Point) -> List<Edge> {
-  proved require not @profile.is_below_ground(receiver)
+  proved require receiver.x <= @profile.last_x(), not @profile.is_below_ground(receiver)
 
-  @edges(Ray { from: @antenna, to: receiver }, 1)
+  @edges(Ray { from: @antenna, to: @profile.lowered(receiver) }, 1)
 }
 
 pub type Reading = ground | air(loss: Int)
 
 pub fn Site.reading(self, point: Point) -> Reading {
+  require point.x <= @profile.last_x()
+
   claim terminates
   claim never panics except ["deep recursion"]
 
   claim (result is :ground) == @profile.is_below_ground(point)
   claim if result is :air(loss) { loss >= 0 }
   claim if result is :air(loss) {
-    loss == @textbook_edges(Ray { from: @antenna, to: point }, 1).sum(edge => edge.loss)
+    loss == @textbook_edges(Ray { from: @antenna, to: @profile.lowered(point) }, 1)
+      .sum(edge => edge.loss)
   }
 
   if @profile.is_below_ground(point) { return :ground }

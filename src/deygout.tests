@@ -94,6 +94,25 @@ test "a blocked path loses the same however finely its slopes are sampled" (
   }
 }
 
+fn curved(take flat: Profile, k_factor: terrain.KFactor) -> Profile {
+  flat.curved(k_factor) else panic("it's short enough")
+}
+
+// The crest is 20 m under the line of sight on a flat earth. It's lowered by 36.88 m and the line
+// there by 73.76 m, so h = 16.88 m and v = 0.939.
+test "the curve lifts a ridge into a long path, worked by hand" {
+  flat = Profile([10_000, 11_000, 10_000], 25_000)
+  expect far_reading(Site(flat, 3000, 5800.0, 2), 13_000) == :air(0)
+  expect far_reading(Site(curved(flat, 133), 3000, 5800.0, 2), 13_000) == :air(1353)
+}
+
+// The far end is lowered by 10,000.00 m.
+test "the curve doesn't move the ground, even at the lowest and farthest point" {
+  site = Site(curved(Profile([-1_000_000, -1_000_000], 133_562), 14), 0, 900.0, 2)
+  expect far_reading(site, each(-3_000_000, -1_000_001)) == :ground
+  expect far_reading(site, each(-1_000_000, 3_000_000)) == :air(0)
+}
+
 test "one watt gives 74.77 dBµV/m at a kilometre, less the loss" {
   site = three_ridges(2)
   expect site.field_strength(Point { x: 100_000, y: 1000 }, 0).is_near(74.7712, 0.0001)
@@ -144,7 +163,14 @@ fn model_loss(
     + model_loss(ground, edge, to, wavelength, depth - 1, is_side_path: true)
 }
 
-test "the loss matches the textbook's method, over rough hills" {
+// Where a point counts as being, given its height in centimetres and K in hundredths.
+fn model_point(distance: F64, height: Int, k_factor: Int?) -> (F64, F64) {
+  k = k_factor else return (distance, F64(height) / 100.0)
+  drop = distance * distance / (2.0 * F64(k) / 100.0 * 6_371_000.0)
+  (distance, (F64(height) - (100.0 * drop + 0.5).floor()) / 100.0)
+}
+
+test "the loss matches the textbook's method, over rough hills on a flat or a round earth" {
   var rng = random.new(each(0..40))
   var height = 0, slope = 0
   var heights = List<Height>()
@@ -156,14 +182,16 @@ test "the loss matches the textbook's method, over rough hills" {
 
   spacing = 1 + rng.below(90)
   (mast, frequency, depth) = (rng.below(5000), F64(30 + rng.below(6000)), rng.below(5))
-  site = Site(Profile(heights, spacing), mast, frequency, depth)
-  ground = List.filled_by(heights.size, i => (F64(i * spacing), F64(heights[i]) / 100.0))
+  k_factor = each(none, some(10), some(133))
+  flat = Profile(heights, spacing)
+  site = Site(if k_factor is some(k) { curved(flat, k) } else { flat }, mast, frequency, depth)
+  ground = List.filled_by(heights.size, i => model_point(F64(i * spacing), heights[i], k_factor))
   antenna = (0.0, F64(heights[0] + mast) / 100.0)
   for _ in 0..100 {
     x = rng.below(site.profile.last_x() + 1)
     y = heights[x / site.profile.stride] - 500 + rng.below(8000)
     :air(loss) = site.reading(Point { x, y }) else continue
-    receiver = (F64(x * spacing) / F64(site.profile.stride), F64(y) / 100.0)
+    receiver = model_point(F64(x * spacing) / F64(site.profile.stride), y, k_factor)
     expected = model_loss(ground, antenna, receiver, 299.792458 / frequency, depth)
     expect (F64(loss) / 100.0 - expected).abs() < 1e-6
   }

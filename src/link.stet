@@ -50,7 +50,7 @@ pub fn Receiver.is_on(self, profile: Profile) -> Bool { @distance <= profile.len
 pub fn Receiver.point(self, profile: Profile) -> Point {
   require @is_on(profile)
 
-  claim not profile.is_below_ground(result)
+  claim result.x <= profile.last_x() and not profile.is_below_ground(result)
 
   // It's at the nearest tick, and its height is counted from the lowest centimetre of air there.
   claim 2 * (result.x * profile.spacing - @distance * profile.stride).abs() <= profile.spacing
@@ -65,7 +65,7 @@ pub fn Receiver.point(self, profile: Profile) -> Point {
 pub data Link { edges: List<Edge>, diffraction: Int, path_loss: Int, field: Int }
 
 pub fn Link.to(site: Site, budget: Budget, point: Point) -> Link {
-  proved require not site.profile.is_below_ground(point)
+  proved require point.x <= site.profile.last_x(), not site.profile.is_below_ground(point)
 
   // The edges are in order, and add up to the loss that the picture has there.
   claim every i in 1..result.edges.size { result.edges[i - 1].point.x < result.edges[i].point.x }
@@ -86,7 +86,7 @@ pub fn is_served(site: Site, budget: Budget, point: Point, diffraction: Int) -> 
 
 // A report goes by a link, and a pixel by a reading and `is_served`.
 pub proof fn report_and_picture_agree(site: Site, budget: Budget, point: Point) {
-  require not site.profile.is_below_ground(point)
+  require point.x <= site.profile.last_x(), not site.profile.is_below_ground(point)
 
   claim if Link.to(site, budget, point) returns link {
     if site.reading(point) returns reading {

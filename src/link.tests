@@ -1,5 +1,5 @@
 import ./deygout { Depth, Megahertz }
-import ./terrain { Height, Spacing }
+import ./terrain { Height, KFactor, Spacing }
 
 fn link_to(site: Site, distance: Distance, height: Mast) -> Link {
   Link.to(site, Budget {}, Receiver { distance, height }.point(site.profile))
@@ -39,4 +39,21 @@ test "any receiver has a link, whose field falls as its path loss grows" (
     107.219 + 20.0 * frequency.log10(),
     0.011,
   )
+}
+
+test "the curve changes a link only by its diffraction" (
+  heights: [Height; 5],
+  k_factor: KFactor,
+  masts: (Mast, Mast),
+  frequency: Megahertz,
+) {
+  (spacing, depth) = (each(7, 28_000), each(0, 2))
+  flat = Profile(copy heights[..], spacing)
+  round = flat.curved(k_factor) else panic("112 km is short enough for any K")
+  distance = each(1, spacing + 1, 4 * spacing)
+  before = link_to(Site(flat, masts.0, frequency, depth), distance, masts.1)
+  after = link_to(Site(round, masts.0, frequency, depth), distance, masts.1)
+  added = after.diffraction - before.diffraction
+  expect (after.path_loss, after.field) == (before.path_loss + added, before.field - added)
+  if depth == 0 { expect after == before }
 }

@@ -27,7 +27,8 @@ fn listed(report: Str, label: Str) -> List<Int> {
 
 test "a mast is listed just when a new site or receiver at that height has the need" {
   var rng = random.new(each(0..30))
-  profile = Profile(List.filled_by(3 + rng.below(9), _ => Height(rng.below(15_000))), 700)
+  flat = Profile(List.filled_by(3 + rng.below(9), _ => Height(rng.below(15_000))), 700)
+  profile = each(flat, flat.curved(10) else panic("it's short enough"))
   receivers = List.filled_by(1 + rng.below(3), _ => {
     Receiver { distance: 1 + rng.below(profile.length_in_metres()), height: rng.below(9000) }
   })

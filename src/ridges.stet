@@ -74,16 +74,17 @@ fn Stretch.ceiling(self, ray: Ray) -> Candidate? {
 pub type Ridges { pub readonly samples: List<Point>, root: Stretch }
   claim @root.first == 0 and @root.end == @samples.size and describes(@root, @samples)
 
+// They're lowered by the earth's curve.
 pub spec fn Ridges.are_samples_of(self, profile: Profile) -> Bool {
   @samples.size == profile.heights.size and every i, sample in @samples {
-    sample.x == i * profile.stride and sample.y == profile.heights[i]
+    sample.x == i * profile.stride and sample.y == profile.heights[i] - profile.drop(sample.x)
   }
 }
 
 pub fn Ridges.new(profile: Profile) -> Ridges {
   claim result.are_samples_of(profile)
 
-  Ridges.of(List.filled_by(profile.heights.size, index => profile.sample(index)))
+  Ridges.of(List.filled_by(profile.heights.size, index => profile.lowered(profile.sample(index))))
 }
 
 fn Ridges.of(take samples: List<Point>) -> Ridges {

@@ -66,7 +66,8 @@ test "a pixel is green just when its middle is below the ground" (heights: Heigh
 // Each pixel's middle is at a whole metre, so a receiver can stand there. The need is that
 // receiver's field as the report prints it, or the next one up.
 test "a pixel turns grey at just the need at which the report says it isn't served" {
-  site = site_of([4000, 0, 9000, 0, 7000, 0], 2000)
+  flat = Profile([4000, 0, 9000, 0, 7000, 0], 1000)
+  site = Site(each(flat, flat.curved(10) else panic("it's short enough")), 2000, 900.0, 2)
   (view, scale) = (View { bottom: -1000, top: 14_000 }, Scale.of(site))
   plain = Section { site, view, scale, columns: 20, rows: 10 }
   (power, excess) = (each(0, -351, 10_000), each(0, 1))

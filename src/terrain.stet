@@ -134,6 +134,8 @@ fn drop_at(x: X, spacing: Spacing, stride: Stride, k_factor: KFactor) -> i128 {
 pub fn Profile.lowered(self, point: Point) -> Point {
   proved require point.x <= @last_x(), point.y >= -1_000_000
 
+  claim result.x == point.x and result.y == point.y - @drop(point.x)
+
   k_factor = @k_factor else return point
   Point { x: point.x, y: point.y - Int(drop_at(point.x, @spacing, @stride, k_factor)) }
 }
@@ -183,6 +185,15 @@ pub fn Profile.ground_at(self, x: X) -> Height {
 
   Ray { from, to } = @slope_at(x)
   from.y + ((to.y - from.y) * (x - from.x)).ceil_div(@stride)
+}
+
+// How far the curve lowers what's at a tick, in centimetres. This is the rule as NOTES.md gives it,
+// for the claims: the exact drop is `above / below`, and a half is rounded up.
+pub spec fn Profile.drop(self, x: Int) -> Int {
+  k = @k_factor else return 0
+  above = 100 * (x * @spacing) * (x * @spacing)
+  below = 2 * k * 63_710 * @stride * @stride
+  above / below + if 2 * (above % below) >= below { 1 } else { 0 }
 }
 
 // The rest of this file says what a missing height looks like, for the parser's claims.
