@@ -9,12 +9,13 @@ import ./geometry { centimetres }
 import ./link { Budget, Receiver, hundredths }
 import ./report
 import ./section { View }
-import ./terrain { Profile, Spacing }
+import ./terrain { KFactor, Profile, Spacing }
 
 type MastMetres = F64 where 0.0 <= it <= 10_000.0, "must be from 0 to 10000"
 type TopMetres = F64 where -10_000.0 <= it <= 30_000.0, "must be from -10000 to 30000"
 type PowerDbw = F64 where -100.0 <= it <= 100.0, "must be from -100 to 100"
 type NeedField = F64 where -200.0 <= it <= 200.0, "must be from -200 to 200"
+type KMultiple = F64 where 0.1 <= it <= 100.0, "must be from 0.1 to 100"
 
 // Draws the field strength behind ridges as a PPM picture, by Deygout's method.
 // With --at, it prints a link report, and draws only if --out is given.
@@ -25,6 +26,7 @@ data Options {
   frequency: Megahertz,   // the transmitter's frequency
   spacing: Spacing = 1,   // whole metres from one height to the next
   depth: Depth = 2,       // levels of edges: 1 is the main edge alone, and 2 adds one on each side
+  k_factor: KMultiple?,   // allow for the earth's curve: 1.33 in ordinary weather, and 0.67 in bad
   top: TopMetres?,        // the height above sea level of the picture's top
   width: Side = 1200,     // the picture's width
   height: Side = 600,     // the picture's height
@@ -40,6 +42,7 @@ Options is cli.Cli {
   frequency as "-f --frequency MHZ",
   spacing as "-s --spacing METRES",
   depth as "-d --depth N",
+  k_factor as "-k --k-factor K",
   top as "--top METRES",
   width as "--width PIXELS",
   height as "--height PIXELS",
@@ -117,6 +120,12 @@ fn read_profile(path: Path?, spacing: Spacing) -> Profile {
   }
 
   Profile(heights, spacing)
+}
+
+fn allow_for_curve(take flat: Profile, k_factor: KMultiple?) -> Profile {
+  k = k_factor else return flat
+  flat.curved(KFactor(hundredths(k)))
+    else fail Failure.refused("--k-factor would lower the last sample by more than 10000 m")
 }
 
 fn option_in_centimetres(metres: F64) -> Int {
@@ -219,7 +228,8 @@ fn run(options: Options) {
     check_report_destination(options.profile.path(), options.out?.path())
   }
 
-  made = outputs(options, read_profile(options.profile.path(), options.spacing))
+  flat = read_profile(options.profile.path(), options.spacing)
+  made = outputs(options, allow_for_curve(flat, options.k_factor))
 
   // The picture goes first, so that it's saved even if the report's reader stops early.
   if made.picture is some(picture) {
