@@ -121,7 +121,8 @@ fn legend_title(budget: Budget) -> Text {
 
 fn Frame.draw_titles(self, edit canvas: Canvas, site: Site, budget: Budget) {
   mast = metres(site.antenna.y - site.profile.heights[0])
-  settings = "{site.frequency.round_to(6)} MHz, mast {mast} m, depth {site.depth}"
+  curve = if site.profile.k_factor is some(k) { ", k {F64(k) / 100.0}" } else { "" }
+  settings = "{site.frequency.round_to(6)} MHz, mast {mast} m, depth {site.depth}{curve}"
   unit = legend_title(budget)
   unit_left = canvas.width - (font.width(unit) + 10) * @dot
   if @left + font.width("{settings}   ") * @dot <= unit_left {

@@ -1,7 +1,7 @@
 import ./deygout { Depth, Mast, Megahertz }
 import ./geometry { Y }
 import ./labels
-import ./terrain { Height, Profile, Spacing }
+import ./terrain { Height, KFactor, Profile, Spacing }
 
 expect round_values(0, 12_000, 8) == [0, 2000, 4000, 6000, 8000, 10_000, 12_000]
 expect round_values(-130, 95, 5) == [-100, -50, 0, 50]
@@ -278,4 +278,35 @@ test "each receiver is marked under the section, and nothing else is covered" {
   expect size >= 5
   expect feet.chunks(size).map(foot => foot[size / 2])
     == [0, frame.columns / 4, frame.columns / 3, frame.columns - 1]
+}
+
+fn curved(take flat: Profile, k_factor: KFactor) -> Profile {
+  flat.curved(k_factor) else panic("it's short enough")
+}
+
+test "the caption gives K, and the axes, the legend and the hills stay put" {
+  (k_factor, text) = each((133, "1.33"), (10, "0.1"), (10_000, "100"))
+  flat = Profile([2000, 9000, 0], 25_000)
+  view = View { bottom: -6200, top: 10_000 }
+  plain = draw(Site(flat, 2000, 900.0, 2), view, 480, 200)
+  canvas = draw(Site(curved(flat, k_factor), 2000, 900.0, 2), view, 480, 200)
+  frame = Frame.of(480, 200) else panic("it has margins")
+  expect captions(canvas, 9) == ["900 MHz, mast 20 m, depth 2, k {text}", "dBµV/m at 1 W EIRP"]
+  for row in frame.top..200 {
+    for column in 0..480 {
+      (before, after) = (plain.get(column, row), canvas.get(column, row))
+      is_inside = frame.left <= column < frame.right() and row < frame.bottom()
+      if not is_inside or is_green(before) or is_green(after) { expect after == before }
+    }
+  }
+}
+
+fn is_green(pixel: Pixel) -> Bool { pixel.green > max(pixel.red, pixel.blue) }
+
+test "the longest caption with K fits the smallest picture" {
+  site = Site(curved(Profile([0, 0], 1000), 9999), 999_999, 2_999_999.999999, 100)
+  var (canvas, frame) = blank(480, 200)
+  frame.draw_titles(edit canvas, site, Budget {})
+  expect captions(canvas, 5) == ["2999999.999999 MHz, mast 9999.99 m, depth 100, k 99.99"]
+  expect captions(canvas, 15) == ["dBµV/m at 1 W EIRP"]
 }
