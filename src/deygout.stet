@@ -138,6 +138,7 @@ fn Site.edges(self, ray: Ray, level: Int) -> List<Edge> {
 pub fn Site.edges_to(self, receiver: Point) -> List<Edge> {
   proved require receiver.x <= @profile.last_x(), not @profile.is_below_ground(receiver)
 
+  proof terrain.air_is_within_range(@profile, receiver)
   @edges(Ray { from: @antenna, to: @profile.lowered(receiver) }, 1)
 }
 
@@ -164,20 +165,29 @@ pub fn Site.reading(self, point: Point) -> Reading {
 // method picks, no ridge in the way is overlooked.
 pub proof fn no_ridge_is_overlooked(site: Site, receiver: Point, index: Int) {
   require site.depth >= 1, 0 <= index < site.profile.heights.size
-  require 0 < index * site.profile.stride < receiver.x
+  require 0 < index * site.profile.stride < receiver.x <= site.profile.last_x()
+  require not site.profile.is_below_ground(receiver)
 
-  spec ray = Ray { from: site.antenna, to: receiver }
-  spec ridge = Point { x: index * site.profile.stride, y: site.profile.heights[index] }
+  spec crest = Point { x: index * site.profile.stride, y: site.profile.heights[index] }
+  spec ray = Ray { from: site.antenna, to: site.profile.lowered(receiver) }
+  spec ridge = site.profile.lowered(crest)
 
   // The loss is at least what that ridge would cause by itself.
   claim if site.reading(receiver) is :air(loss) { loss >= site.edge_loss(ray, ridge) }
 
   // If it reaches the line of sight, that's at least 6 dB.
   claim if site.reading(receiver) is :air(loss)
-      and (ridge.y - site.antenna.y) * receiver.x >= (receiver.y - site.antenna.y) * ridge.x {
+      and (ridge.y - site.antenna.y) * receiver.x >= (ray.to.y - site.antenna.y) * ridge.x {
     loss >= 600
   }
 
+  // Nor can the curve hide a ridge that would be a centimetre above that line on a flat earth.
+  claim if site.reading(receiver) is :air(loss)
+      and (crest.y - 1 - site.antenna.y) * receiver.x >= (receiver.y - site.antenna.y) * crest.x {
+    loss >= 600
+  }
+
+  terrain.curve_bulges_upward(site.profile, crest.x, receiver.x)
   prove site.ridges.samples[index] == ridge
   if site.ridges.main_edge(ray) is some(main) {
     fresnel.rankings_agree_on_one_ray(ray, ridge, main)
@@ -192,12 +202,13 @@ pub proof fn depth_adds_nothing_in_plain_sight(site: Site, other: Site, receiver
   require site.depth >= 1, other.depth >= 1
   require site.profile == other.profile, site.antenna == other.antenna
   require identical(site.frequency, other.frequency)
+  require receiver.x <= site.profile.last_x(), not site.profile.is_below_ground(receiver)
 
-  spec ray = Ray { from: site.antenna, to: receiver }
+  spec ray = Ray { from: site.antenna, to: site.profile.lowered(receiver) }
 
   require every i, height in site.profile.heights {
     if 0 < i * site.profile.stride < receiver.x {
-      not is_above(ray, Point { x: i * site.profile.stride, y: height })
+      not is_above(ray, site.profile.lowered(Point { x: i * site.profile.stride, y: height }))
     }
   }
 

@@ -96,6 +96,31 @@ pub proof fn report_and_picture_agree(site: Site, budget: Budget, point: Point) 
   }
 }
 
+// Two sites that differ only in K, or in having one, put a receiver at the same point. Its links
+// differ only by their diffraction, and so not at all at depth 0.
+pub proof fn curve_changes_only_diffraction(
+  site: Site,
+  other: Site,
+  budget: Budget,
+  receiver: Receiver,
+) {
+  require site.profile.heights == other.profile.heights
+  require site.profile.spacing == other.profile.spacing, site.profile.stride == other.profile.stride
+  require site.antenna == other.antenna, identical(site.frequency, other.frequency)
+  require receiver.is_on(site.profile)
+
+  spec point = receiver.point(site.profile)
+
+  claim receiver.point(other.profile) == point
+  claim if Link.to(site, budget, point) returns a {
+    if Link.to(other, budget, point) returns b {
+      a.path_loss - a.diffraction == b.path_loss - b.diffraction
+        and a.field + a.diffraction == b.field + b.diffraction
+        and if site.depth == 0 and other.depth == 0 { a == b }
+    }
+  }
+}
+
 // The harm would be to send a planner the wrong way. So a point that's served stays served with
 // more power, a lower need or less loss.
 pub proof fn a_better_link_stays_served(

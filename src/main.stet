@@ -123,6 +123,10 @@ fn read_profile(path: Path?, spacing: Spacing) -> Profile {
 }
 
 fn allow_for_curve(take flat: Profile, k_factor: KMultiple?) -> Profile {
+  claim if succeeds {
+    result.heights == flat.heights and result.spacing == flat.spacing
+  }
+
   k = k_factor else return flat
   flat.curved(KFactor(hundredths(k)))
     else fail Failure.refused("--k-factor would lower the last sample by more than 10000 m")
@@ -179,6 +183,14 @@ fn outputs(options: Options, take profile: Profile) -> Outputs {
 }
 
 fn run(options: Options) {
+  // The earth is flat unless K is given, and then it has that K.
+  claim before outputs(_, profile) {
+    match options.k_factor {
+      some(k) => profile.k_factor is some(used) and used == hundredths(k)
+      none => profile.k_factor is none
+    }
+  }
+
   claim before io.save_or_print(_, _) { check_destination returned _ }
   claim before io.save_or_print(out, _) {
     if out is none { Terminal.is_terminal(:output) returned false }

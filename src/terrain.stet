@@ -118,6 +118,13 @@ pub fn Profile.new(take heights: Heights, spacing: Spacing) -> Profile {
 
 // The same ground on a round earth. Returns none if its last sample would be lowered too far.
 pub fn Profile.curved(take self, k_factor: KFactor) -> Profile? {
+  claim (result is none) == (exact_drop(@length_in_metres(), 1, k_factor) > 1_000_000)
+  claim if result is some(round) {
+    (round.heights, round.spacing, round.stride) == (@heights, @spacing, @stride)
+      and round.k_factor == k_factor
+  }
+
+  proof drop_ignores_the_unit(@length_in_metres(), @stride, k_factor)
   if drop_at(@last_x(), @spacing, @stride, k_factor) > max_drop { return none }
   Profile { ..self, k_factor }
 }
@@ -125,6 +132,8 @@ pub fn Profile.curved(take self, k_factor: KFactor) -> Profile? {
 // x² / 2KR in centimetres, with a half rounded up. A tick needn't be a whole number of metres, so
 // the stride goes into the divisor, and nothing is rounded until the end.
 fn drop_at(x: X, spacing: Spacing, stride: Stride, k_factor: KFactor) -> i128 {
+  claim result == exact_drop(x * spacing, stride, k_factor)
+
   distance = i128(x) * spacing
   divisor = i128(stride) * stride * k_factor * (2 * earth_radius)
   (2 * 100 * 100 * distance * distance + divisor) / (2 * divisor)
@@ -137,6 +146,7 @@ pub fn Profile.lowered(self, point: Point) -> Point {
   claim result.x == point.x and result.y == point.y - @drop(point.x)
 
   k_factor = @k_factor else return point
+  proof drop_grows(point.x * @spacing, @last_x() * @spacing, @stride, k_factor)
   Point { x: point.x, y: point.y - Int(drop_at(point.x, @spacing, @stride, k_factor)) }
 }
 
@@ -187,13 +197,89 @@ pub fn Profile.ground_at(self, x: X) -> Height {
   from.y + ((to.y - from.y) * (x - from.x)).ceil_div(@stride)
 }
 
-// How far the curve lowers what's at a tick, in centimetres. This is the rule as NOTES.md gives it,
-// for the claims: the exact drop is `above / below`, and a half is rounded up.
+// So a point in the air has room to be lowered.
+pub proof fn air_is_within_range(profile: Profile, point: Point) {
+  require point.x <= profile.last_x(), not profile.is_below_ground(point)
+
+  claim point.y >= -1_000_000
+
+  Ray { from, to } = profile.slope_at(point.x)
+  prove from.x <= point.x <= to.x and to.x - from.x == profile.stride
+  average_is_within_range(point.y, from.y, to.y, point.x - from.x, to.x - point.x)
+}
+
+proof fn average_is_within_range(y: Int, a: Height, b: Height, past: Int, left: Int) {
+  require past >= 0, left >= 0, past + left > 0, y * (past + left) >= a * left + b * past
+
+  claim y >= -1_000_000
+}
+
+// How far the curve lowers what's at a tick, in centimetres.
 pub spec fn Profile.drop(self, x: Int) -> Int {
   k = @k_factor else return 0
-  above = 100 * (x * @spacing) * (x * @spacing)
-  below = 2 * k * 63_710 * @stride * @stride
+  exact_drop(x * @spacing, @stride, k)
+}
+
+// The rule as NOTES.md gives it, at `distance / parts` metres and with K in hundredths.
+spec fn exact_drop(distance: Int, parts: Stride, k: KFactor) -> Int {
+  (above, below) = (100 * distance * distance, 2 * k * 63_710 * parts * parts)
   above / below + if 2 * (above % below) >= below { 1 } else { 0 }
+}
+
+proof fn drop_is_nearest(distance: Int, parts: Stride, k: KFactor) {
+  spec drop = exact_drop(distance, parts, k)
+  spec unit = 6371 * k * parts * parts
+
+  claim drop >= 0 and (2 * drop - 1) * unit <= 10 * distance * distance < (2 * drop + 1) * unit
+}
+
+proof fn drop_grows(near: Int, far: Int, parts: Stride, k: KFactor) {
+  require 0 <= near <= far
+
+  claim 0 <= exact_drop(near, parts, k) <= exact_drop(far, parts, k)
+
+  drop_is_nearest(near, parts, k)
+  drop_is_nearest(far, parts, k)
+  prove near * near <= far * far
+}
+
+proof fn drop_ignores_the_unit(metres: Int, parts: Stride, k: KFactor) {
+  claim exact_drop(metres * parts, parts, k) == exact_drop(metres, 1, k)
+
+  drop_is_nearest(metres * parts, parts, k)
+  drop_is_nearest(metres, 1, k)
+}
+
+// But for rounding, what's on the way to a point drops less than the line to that point does.
+pub proof fn curve_bulges_upward(profile: Profile, near: Int, far: Int) {
+  require 0 <= near <= far
+
+  claim (profile.drop(near) - 1) * far <= profile.drop(far) * near
+
+  if profile.k_factor is some(k) {
+    drop_is_nearest(near * profile.spacing, profile.stride, k)
+    drop_is_nearest(far * profile.spacing, profile.stride, k)
+    parabola_is_under_chord(
+      near,
+      far,
+      profile.drop(near),
+      profile.drop(far),
+      10 * profile.spacing * profile.spacing,
+      6371 * k * profile.stride * profile.stride,
+    )
+  }
+}
+
+proof fn parabola_is_under_chord(near: Int, far: Int, a: Int, b: Int, scale: Int, unit: Int) {
+  require 0 <= near <= far, scale > 0, unit > 0
+  require (2 * a - 1) * unit <= scale * near * near, scale * far * far < (2 * b + 1) * unit
+
+  claim (a - 1) * far <= b * near
+
+  prove (2 * a - 1) * unit * far <= scale * near * near * far
+  prove scale * near * near * far <= scale * far * far * near
+  prove scale * far * far * near <= (2 * b + 1) * unit * near
+  prove (2 * a - 1) * far <= (2 * b + 1) * near
 }
 
 // The rest of this file says what a missing height looks like, for the parser's claims.
