@@ -202,16 +202,6 @@ pub proof fn air_is_within_range(profile: Profile, point: Point) {
   require point.x <= profile.last_x(), not profile.is_below_ground(point)
 
   claim point.y >= -1_000_000
-
-  Ray { from, to } = profile.slope_at(point.x)
-  prove from.x <= point.x <= to.x and to.x - from.x == profile.stride
-  average_is_within_range(point.y, from.y, to.y, point.x - from.x, to.x - point.x)
-}
-
-proof fn average_is_within_range(y: Int, a: Height, b: Height, past: Int, left: Int) {
-  require past >= 0, left >= 0, past + left > 0, y * (past + left) >= a * left + b * past
-
-  claim y >= -1_000_000
 }
 
 // How far the curve lowers what's at a tick, in centimetres.
@@ -226,28 +216,14 @@ spec fn exact_drop(distance: Int, parts: Stride, k: KFactor) -> Int {
   above / below + if 2 * (above % below) >= below { 1 } else { 0 }
 }
 
-proof fn drop_is_nearest(distance: Int, parts: Stride, k: KFactor) {
-  spec drop = exact_drop(distance, parts, k)
-  spec unit = 6371 * k * parts * parts
-
-  claim drop >= 0 and (2 * drop - 1) * unit <= 10 * distance * distance < (2 * drop + 1) * unit
-}
-
 proof fn drop_grows(near: Int, far: Int, parts: Stride, k: KFactor) {
   require 0 <= near <= far
 
   claim 0 <= exact_drop(near, parts, k) <= exact_drop(far, parts, k)
-
-  drop_is_nearest(near, parts, k)
-  drop_is_nearest(far, parts, k)
-  prove near * near <= far * far
 }
 
 proof fn drop_ignores_the_unit(metres: Int, parts: Stride, k: KFactor) {
   claim exact_drop(metres * parts, parts, k) == exact_drop(metres, 1, k)
-
-  drop_is_nearest(metres * parts, parts, k)
-  drop_is_nearest(metres, 1, k)
 }
 
 // But for rounding, what's on the way to a point drops less than the line to that point does.
@@ -257,8 +233,6 @@ pub proof fn curve_bulges_upward(profile: Profile, near: Int, far: Int) {
   claim (profile.drop(near) - 1) * far <= profile.drop(far) * near
 
   if profile.k_factor is some(k) {
-    drop_is_nearest(near * profile.spacing, profile.stride, k)
-    drop_is_nearest(far * profile.spacing, profile.stride, k)
     parabola_is_under_chord(
       near,
       far,
@@ -277,9 +251,7 @@ proof fn parabola_is_under_chord(near: Int, far: Int, a: Int, b: Int, scale: Int
   claim (a - 1) * far <= b * near
 
   prove (2 * a - 1) * unit * far <= scale * near * near * far
-  prove scale * near * near * far <= scale * far * far * near
   prove scale * far * far * near <= (2 * b + 1) * unit * near
-  prove (2 * a - 1) * far <= (2 * b + 1) * near
 }
 
 // The rest of this file says what a missing height looks like, for the parser's claims.
