@@ -31,3 +31,18 @@ timeout 20 "$PROGRAM" long -t 100 -f 450 --power 100 --need -200 $receivers > re
 [ "$(tail -n 1 report)" = 'transmitter masts: none' ]
 "$PROGRAM" long -t 0 -f 0.003 -s 1000000 --at 1:0 --at 1000000000000:0 --need 0 > report
 grep -q '^receiver at 1000000000000 m' report
+
+# The longest profile on a round earth, with the least K that it allows.
+timeout 60 "$PROGRAM" long -t 100 -f 450 -k 7.85 --power 100 --need -200 $receivers -o round.ppm > report
+[ "$(wc -c < round.ppm)" -eq $((16 + 1200 * 600 * 3)) ]
+[ "$(tail -n 1 report)" = 'transmitter masts: 0-300 m' ]
+code=0
+"$PROGRAM" long -t 100 -f 450 -k 7.84 -o refused.ppm 2> err || code=$?
+[ "$code" -eq 2 ]
+grep -q -- --k-factor err
+[ ! -e refused.ppm ]
+
+# The lowest ground, lowered by almost as much as it may be.
+printf '10000\n-10000\n10000\n-10000\n' > sunken
+"$PROGRAM" sunken -t 10000 -f 3000000 -s 37626 -k 0.1 -d 100 --top 30000 --at 112878:0 --need 0 -o sunken.ppm > report
+grep -q '^receiver at 112878 m' report
