@@ -23,6 +23,7 @@ the last. A missing height would move the hills, so each of these is refused by 
 | `-f`, `--frequency` | In MHz | required |
 | `-s`, `--spacing` | Whole metres from one height to the next | 1 |
 | `-d`, `--depth` | Levels of edges: 0 is free space, 1 the main edge alone, 2 up to three edges | 2 |
+| `-k`, `--k-factor` | The earth's effective radius, from 0.1 to 100 times 6,371,000 m | a flat earth |
 | `--top` | The height above sea level of the picture's top, in metres | fits the terrain |
 | `--width`, `--height` | The picture's size in pixels | 1200 by 600 |
 | `-o`, `--out` | The picture's file | standard output |
@@ -32,7 +33,7 @@ the last. A missing height would move the hills, so each of these is refused by 
 
 The legend is in dBµV/m at that power, which changes its numbers and not the colors. Air that
 doesn't meet the need is grey, and an arrowhead under the section marks each receiver. Each edge's
-loss is the knife-edge approximation of ITU-R P.526. The earth is taken as flat.
+loss is the knife-edge approximation of ITU-R P.526.
 
 The paths on either side of a main edge are its side paths. A side path's own main edge counts only
 if it's strictly above the straight line between that side path's ends. That has two limits:
@@ -74,7 +75,33 @@ more is served. A taller mast isn't always better, so every whole height from 0 
 Ten receivers on the longest profile take about half a second over hills, and 6 s on one straight
 slope.
 
+## The earth's curve
+Without `--k-factor` the earth is flat, and long links look better than they are. Planners use a K
+of 1.33 for ordinary weather and 0.67 for bad. This link has 5.79 dB to spare on a flat earth:
+
+    $ printf '%s\n' 100 110 100 | tmp/main - -s 25000 -t 30 -f 5800 --at 50000:30 --power 30 --need 65 -k 1.33
+    receiver at 50000 m, 30.00 m up
+      edge at 25000 m: level 1, v 0.94, 13.53 dB
+      diffraction 13.53 dB, path loss 155.23 dB, field 57.26 dBuV/m
+      margin -7.74 dB, not served
+      receiver masts: 65-300 m
+    transmitter masts: 65-300 m
+
+K is rounded to 0.01. When edges are worked out, a sample, a receiver or a pixel's point that's x
+metres out counts as lower by x² / (2 × K × 6,371,000) metres, to the nearest centimetre. A profile
+whose last sample would be lowered by more than 10,000 m is refused. The free-space field and loss
+don't change. Nor do the picture's axes, so the shadows bend and the hills don't sink.
+
+Only samples are edges, so **a long level stretch, such as a lake, needs samples along it.** With
+one at each shore and none between, its bulge is missed.
+
+That bulge is a rounded crest, so beyond the horizon it counts again at each level. Over 50 km of
+water at 450 MHz, with masts of 30 and 10 m, a sample every 30 m and a K of 1.33, depths 1, 2 and 3
+give 8, 22 and 46 dB. It's slower too. With a sample every metre, the picture of those 50 km takes
+2 s, and one of 1,000 km of sea takes 35 s. Listing masts across that sea at depth 100 takes a minute.
+
 ## What's proved
+With K, the samples, points and lines of sight that make up a path are the lowered ones.
 - A path's main edge is a sample of the profile that's strictly between the path's ends, and one is
   found whenever there is such a sample. No other sample between them has a larger Fresnel
   parameter, and a tie goes to the one nearest the transmitter. That comparison is exact.
@@ -88,7 +115,15 @@ slope.
   a point's total.
 - At a depth of 1 or more, no ridge is overlooked. A point loses at least what any one sample before
   it would cost by itself, and at least 6 dB if that sample reaches the line of sight.
-- A point gets a loss if and only if it isn't below the ground, which runs straight between samples.
+- With K, each sample and each path's far end is lowered by just the formula's amount for where it
+  stands, with a half rounded up. Without K, nothing is. A profile can be given a K exactly when its
+  last sample would be lowered by 10,000.00 m or less.
+- The curve never hides a ridge. At a depth of 1 or more, a sample that would be a centimetre above
+  the line of sight on a flat earth costs at least 6 dB with any K.
+- K changes a link's path loss and field only by the change in its diffraction, and doesn't move the
+  receiver. At depth 0, a link's numbers are the same with any K or none.
+- A point gets a loss if and only if it isn't below the ground, which runs straight between samples
+  and isn't lowered.
   Each pixel of the section stands for its middle, to the nearest centimetre of height and
   500,000th of the length. It has the terrain's color if that point is below the ground, and
   otherwise the one that the scale gives for the field there, and for whether it's served.
@@ -104,8 +139,8 @@ slope.
   That the command gives it every line, and draws nothing once it refuses, is only tested.
 - The section reaches below the lowest ground. It ends at the chosen top, or else above the highest
   ground and the antenna.
-- The command hands the chart and the report the depth, frequency, power, need and receivers that
-  are in its options, and the chart its size. With `--at`, no picture is written without `--out`.
+- The command hands the chart and the report the depth, frequency, K, power, need and receivers
+  that are in its options, and the chart its size. With `--at`, no picture is written without `--out`.
 - Without `--out`, no picture is written unless the system says that the output isn't a terminal.
 - No picture is written if the system says, at the start, that the output is the profile's file.
 - No report is written if the system says, at the start, that the output is the profile's file, or
@@ -119,11 +154,13 @@ reporting.
 - The size of the Fresnel parameter, of each edge's loss and of the field strength. The proofs give
   only their order and the bounds above, and share the code that works them out. They're compared
   with cases worked by hand, and the loss with a plain version of the method over random hills.
-- The size of the path loss, the rounding of the power and the need, and that a margin of 0.00 is
+- The size of the path loss, the rounding of K, the power and the need, and that a margin of 0.00 is
   served. The proofs about being served share that rule with the code.
 - The report's text. Its lists of masts are read back, and compared with a new report at each
   height.
-- That a blocked path loses the same when more samples are added along the same straight slopes.
+- That on a flat earth, a blocked path loses the same when more samples are added along the same
+  straight slopes.
+- That K leaves the picture's axes and legend alone, and is in its caption.
 - That terrain is green and no field is, and that a color that's looked up in the legend gives the
   field. That only air that isn't served is grey, and that it's lighter for a stronger field.
 - Putting the section into the picture, the mast, the marks, the legend and the PPM file. The labels
