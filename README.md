@@ -12,8 +12,9 @@ the link to a receiver, and list the masts on which that link works.
 A profile has one height in metres on each line, starting under the transmitter, and `-` reads
 standard input. `#` comments are skipped, and so are blank lines before the first height or after
 the last. A missing height would move the hills, so each of these is refused by its line number:
-- A line that begins with `#` and a letter, such as a spreadsheet's `#N/A`. Put a space after the
-  `#` of a comment that has a line to itself.
+- A line that begins with `#` and a letter from A to Z in either case, such as a spreadsheet's
+  `#N/A`. Put a space after the `#` of a comment that has a line to itself. Other error cells, such
+  as `#Н/Д` or `####`, are skipped as comments.
 - A blank line between two heights.
 - A height that rounds to -9999.00, which marks a gap in elevation data.
 
@@ -101,54 +102,67 @@ give 8, 22 and 46 dB. It's slower too. With a sample every metre, the picture of
 2 s, and one of 1,000 km of sea takes 35 s. Listing masts across that sea at depth 100 takes a minute.
 
 ## What's proved
-With K, the samples, points and lines of sight that make up a path are the lowered ones.
+With K, a path's samples and its far end are the lowered ones.
+
+Edges and loss:
 - A path's main edge is a sample of the profile that's strictly between the path's ends, and one is
   found whenever there is such a sample. No other sample between them has a larger Fresnel
   parameter, and a tie goes to the one nearest the transmitter. That comparison is exact.
 - A point's loss is the sum over just the edges that Deygout's method names: the main edge, and then
-  those of the paths on either side of it, down to the depth. A path is only left unsplit sooner if
-  it has no sample between its ends, its main edge has no loss, or it's a side path whose main edge
-  isn't above it. It then adds nothing. There are at most 2^depth - 1 edges, and none counts twice.
+  those of the paths on either side of it, down to the depth. There are at most 2^depth - 1 edges,
+  and none counts twice.
+- Within that depth, a path adds nothing and isn't split in just three cases: it has no sample
+  between its ends, its main edge has no loss, or it's a side path whose main edge isn't above it.
 - If no ground rises above a point's line of sight, it loses the same at every depth from 1 up.
 - Of two edges that count, the one with the larger Fresnel parameter never has a smaller loss, even
   after rounding, and even if the two are on different paths. No edge's loss is negative, and nor is
   a point's total.
-- At a depth of 1 or more, no ridge is overlooked. A point loses at least what any one sample before
-  it would cost by itself, and at least 6 dB if that sample reaches the line of sight.
+- At a depth of 1 or more, a point's total loss is at least what any one sample before it would cost
+  by itself. It's at least 6 dB if that sample reaches the line of sight.
+- Working out a point's loss always ends, and can't overflow or panic, given enough stack and memory.
+
+The earth's curve:
 - With K, each sample and each path's far end is lowered by just the formula's amount for where it
   stands, with a half rounded up. Without K, nothing is. A profile can be given a K exactly when its
   last sample would be lowered by 10,000.00 m or less.
-- The curve never hides a ridge. At a depth of 1 or more, a sample that would be a centimetre above
-  the line of sight on a flat earth costs at least 6 dB with any K.
+- The curve never clears a blocked path. If a sample is a centimetre or more above a point's line of
+  sight on a flat earth, that point loses at least 6 dB with any K, at a depth of 1 or more. It can
+  still lose less than on a flat earth, since K can change which ridges count. REVIEWS.md has a link
+  that gains 10 dB.
 - K changes a link's path loss and field only by the change in its diffraction, and doesn't move the
   receiver. At depth 0, a link's numbers are the same with any K or none.
+
+The picture and the report:
 - A point gets a loss if and only if it isn't below the ground, which runs straight between samples
   and isn't lowered.
-  Each pixel of the section stands for its middle, to the nearest centimetre of height and
-  500,000th of the length. It has the terrain's color if that point is below the ground, and
-  otherwise the one that the scale gives for the field there, and for whether it's served.
+- Each pixel of the section stands for its middle, to the nearest centimetre of height and
+  500,000th of the length. Below the ground, it has the terrain's color. Otherwise its color is the
+  one for the field there, and for whether it's served.
+- The section reaches below the lowest ground. It ends at the chosen top, or else above the highest
+  ground and the antenna.
 - A receiver stands within a millionth of the length of its distance, and at its height above the
   lowest centimetre of air there. Its edges are in order, and add up to its diffraction exactly.
 - At any point in the air, a report and a pixel have the same loss, and agree on whether it's
   served. A point that's served stays served with more power, a lower need or less loss.
-- A height from 0 to 300 m is among a receiver's masts exactly when a receiver at that height is
-  served. It's among the transmitter's exactly when a site made afresh with that mast serves every
-  receiver. No other height is, and consecutive ones are joined.
-- Working out a point's loss always ends, and can't overflow or panic, given enough stack and memory.
-- The profile's parser never accepts lines that have a height missing in one of those three ways.
-  That the command gives it every line, and draws nothing once it refuses, is only tested.
-- The section reaches below the lowest ground. It ends at the chosen top, or else above the highest
-  ground and the antenna.
-- The command hands the chart and the report the depth, frequency, K, power, need and receivers
-  that are in its options, and the chart its size. With `--at`, no picture is written without `--out`.
+- A whole height from 0 to 300 m is among a receiver's masts exactly when a receiver at that height
+  is served. It's among the transmitter's exactly when that mast serves every receiver. No other
+  height is listed, and consecutive ones are joined. That a new run with such a mast prints `served`
+  is only tested.
+
+Input and output:
+- The profile's parser never accepts a height that's missing in one of the three ways listed at the
+  top. That the command gives it every line, and draws nothing once it refuses, is only tested.
+- The picture and the report are given the depth, frequency, K and receivers that are in the
+  options, and the picture its size. That the spacing, the antenna's height, the top, the power and
+  the need reach them is only tested.
+- With `--at`, no picture is written without `--out`.
 - Without `--out`, no picture is written unless the system says that the output isn't a terminal.
 - No picture is written if the system says, at the start, that the output is the profile's file.
 - No report is written if the system says, at the start, that the output is the profile's file, or
   that it's the picture's and isn't a character device.
 
-The proofs stop at the section's colors and the report's numbers. Apart from the one about ending,
-they cover the calls that return, so they don't rule out a panic in reading, setting up, drawing or
-reporting.
+The proofs stop at the section's colors and the report's numbers. They rule out a panic only in
+working out a point's loss, and not in reading, setting up, drawing or reporting.
 
 ## What's only tested
 - The size of the Fresnel parameter, of each edge's loss and of the field strength. The proofs give
