@@ -1,5 +1,66 @@
 # Reviews
 
+## 2027-01-07, a second look after "Allow for the earth's curve"
+**I found one bug.**
+
+### Bug: on a flat earth, a finely sampled sharp ridge is still charged up to three times
+Take one ridge, 100 m high at 4 km, with exactly straight slopes of 1 in 40. Give it by its corners,
+and then with a sample every metre (0, 0.025, 0.05, … 99.975, 100, 99.975, … 0):
+
+    printf '%s\n' 0 100 0 | tmp/main - -s 4000 -t 10 -f 150 --at 8000:1.5 --need 30
+    awk 'BEGIN { for (i = 0; i <= 8000; i++) print (i < 4000 ? i : 8000 - i) / 40 }' |
+      tmp/main - -t 10 -f 150 --at 8000:1.5 --need 30
+
+**The right answer** is the first run's, for both: one edge, 19.47 dB, and served with 7.24 dB to
+spare. README.md says that "on a flat earth, a blocked path loses the same when more samples are
+added along the same straight slopes", and the owner's earlier ticket called this Fault 1. No height
+in the file is above a side path. At 3999 and 4001 m the ground is 99.975 m, and the side paths are
+at 99.9775 and 99.9754 m.
+
+**The second run** adds 12.12 dB, and condemns the link without a warning:
+
+      edge at 3999 m: level 2, v 0.00, 6.05 dB
+      edge at 4000 m: level 1, v 2.11, 19.47 dB
+      edge at 4001 m: level 2, v 0.00, 6.07 dB
+      diffraction 31.59 dB, path loss 125.62 dB, field 25.12 dBuV/m
+      margin -4.88 dB, not served
+
+The picture is wrong too: with `--need 40`, most of the air behind the ridge turns grey. The same
+ridge loses 25.51 dB with a sample every 5 m, and the right 19.47 dB with one every 10 m. With the
+receiver on the ground, coarse sampling will do. A ridge 25 m high at 2 km, in steps of 0.625 m with
+`-s 50 -t 10 -f 150 --at 4000:0`, loses 17.37 dB in place of 11.33 dB.
+
+NOTES.md does say that heights are rounded to the centimetre. I count this as a bug even so, since
+README.md's sentence makes no exception, and nothing warns that 5 mm can cost 12 dB. The review
+below has a case like it with K (its 2), but this one needs no K.
+
+### What else I tried
+- 600 runs without K against builds from before the last two tickets. Every byte was the same.
+- 4,000 profiles in round numbers, for their many ties: each shifted in height, reversed, extended
+  past the receiver, taken a level deeper, and if blocked, sampled ten times as finely in whole
+  centimetres. A deeper level never lowered the loss, and the rest moved it by 0.05 dB at most.
+- About 50 odd command lines: repeated and joined options, closed streams, `>(…)`, and names that are
+  255 bytes long or aren't UTF-8. UTF-16, quoted cells, and a comment of 300 MB.
+- A run that's killed over an old picture, a profile that's replaced during a run, and one core
+  against four. I looked at six pictures, with low tops and ground below the sea among them.
+- Times on straight slopes, a dome, a bowl, a mesa, stairs and noise, with up to a million samples.
+  The slowest picture took 11 s. Masts for 1,000 receivers over the dome took 31 s.
+
+### For the owner to decide
+Each of these follows the rules as they're written. The worst is first.
+
+1. **Other marks for a gap pass as heights.** Take 0, 0, H, 0, 0 with
+   `-s 1000 -t 10 -f 900 --at 4000:2 --need 50`. With H = 90 the link fails by 16.38 dB. With
+   H = -9999.9 it's served by 9.68 dB, and a report shows no pit. -9999.99, -999 and 9999 are accepted
+   too. Should any height under -9000 m, say, count as missing?
+2. **On a very long profile, a receiver just behind a crest can be moved onto it.** Take 0, 0, 90, 0
+   with `-s 1000 -t 20 -f 900 --at 2001:0`, which loses 8.47 dB. Add 3,000 more zeros beyond it, and
+   it loses 0.00 dB, though the report still says 2001 m.
+3. **The profile's file is recognized only at the start.** If the name given to `--out` becomes a
+   link to the profile during the run, the picture replaces the profile. It's unlikely by accident.
+4. **A typed half rounds either way.** `--at 3000:0.285` is 0.28 m up, and `--power 1.005` is 1.00,
+   although 99.975 m becomes 99.98. The tickets give a rule for halves only for the curve's drop.
+
 ## 2027-01-07, after "Allow for the earth's curve"
 **I found no bug in the program.** README.md promised more than is proved, above all in "The curve
 never hides a ridge" (see 1 below), and I've corrected it.
