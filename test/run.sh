@@ -38,8 +38,10 @@ expect_same_at_depth_1() {
 
 yes 0 | head -n 91 > plain
 { yes 0 | head -n 41; seq 2 2 20; seq 18 -2 2; yes 0 | head -n 41; } > sharp
+awk 'BEGIN { for (i = 0; i <= 8000; i++) print (i < 4000 ? i : 8000 - i) / 40 }' > fine
 expect_same_at_depth_1 5 plain -s 100 -t 30
 expect_same_at_depth_1 3 sharp -s 10 -t 10
+expect_same_at_depth_1 3 fine -t 10
 
 # However the profile is read, and however the picture would reach that file, it's left as it was.
 ln -s ridge soft
