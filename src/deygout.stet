@@ -218,6 +218,29 @@ pub proof fn depth_adds_nothing_in_plain_sight(site: Site, other: Site, receiver
   main_edge_counts_alone(other, ray)
 }
 
+// Nor is a link condemned by rounding. A height and the curve's drop are each out by up to half a
+// centimetre, so a point may be out by a whole one. Wherever within that a side path's ends and its
+// edge really are, the edge is above the path. Their real heights are in `parts` of a centimetre.
+pub proof fn rounding_never_makes_an_edge(
+  site: Site,
+  receiver: Point,
+  edge: Edge,
+  parts: Int,
+  from: Int,
+  ground: Int,
+  to: Int,
+) {
+  require receiver.x <= site.profile.last_x(), not site.profile.is_below_ground(receiver)
+  require site.edges_to(receiver).has(edge), edge.level > 1, parts >= 1
+  require from <= (edge.ray.from.y + 1) * parts, to <= (edge.ray.to.y + 1) * parts
+  require ground >= (edge.point.y - 1) * parts
+
+  spec d1 = edge.point.x - edge.ray.from.x
+  spec d2 = edge.ray.to.x - edge.point.x
+
+  claim ground * (d1 + d2) > from * d2 + to * d1
+}
+
 // In dBµV/m, this many metres from an antenna that radiates one watt evenly in all directions.
 pub fn free_space_field(distance: F64) -> F64 { 20.0 * (F64(30).sqrt() * 1e6 / distance).log10() }
 

@@ -1,3 +1,4 @@
+import arrays
 import random
 import ./terrain { Height }
 
@@ -194,5 +195,42 @@ test "the loss matches the textbook's method, over rough hills on a flat or a ro
     receiver = model_point(F64(x * spacing) / F64(site.profile.stride), y, k_factor)
     expected = model_loss(ground, antenna, receiver, 299.792458 / frequency, depth)
     expect (F64(loss) / 100.0 - expected).abs() < 1e-6
+  }
+}
+
+// The corners are in whole metres, and the slopes between them are rounded as the parser reads
+// them.
+test "a further edge is above its side path even before anything is rounded" {
+  var rng = random.new(each(0..20))
+  (steps, k_factor) = (each(7, 40, 300), each(none, some(133), some(10_000)))
+  corners = List.filled_by(6, _ => rng.below(60))
+  surveyed = List.filled_by(5 * steps + 1, i => {
+    (near, far) = (corners[i / steps], corners[i.ceil_div(steps)])
+    F64(near) + F64((far - near) * (i % steps)) / F64(steps)
+  })
+
+  var parser = terrain.Parser.new()
+  for height in surveyed { parser.add("{height}") }
+  flat = Profile(parser.finish(), 1 + rng.below(30))
+  profile = if k_factor is some(k) { curved(flat, k) } else { flat }
+  site = Site(profile, 1000 * rng.below(2), 150.0, 3)
+
+  // In metres, how much higher each sample really is than the method takes it to be.
+  errors = List.filled_by(surveyed.size, i => {
+    drop = k_factor.map(k => F64(i * profile.spacing).powi(2) / (2.0 * F64(k) * 63_710.0)) else 0.0
+    surveyed[i] - drop - metres(site.ridges.samples[i].y)
+  })
+
+  for _ in 0..50 {
+    ground = profile.sample(rng.below(surveyed.size))
+    for edge in site.edges_to(Point { x: ground.x, y: ground.y + 150 * rng.below(2) }) {
+      if edge.level == 1 { continue }
+      [from, crest, to] = arrays.map([edge.ray.from, edge.point, edge.ray.to], point => {
+        metres(point.y) + errors[point.x / profile.stride]
+      })
+
+      (d1, d2) = (F64(edge.point.x - edge.ray.from.x), F64(edge.ray.to.x - edge.point.x))
+      expect crest - (from * d2 + to * d1) / (d1 + d2) > 1e-10
+    }
   }
 }
