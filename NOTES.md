@@ -10,8 +10,9 @@ None.
 4. Of the edges that count, one that blocks more never costs less, and no edge ever adds signal.
 5. A point below the ground is drawn as terrain and is never given a loss. Every other point gets one.
 6. A point's loss is the sum of the method's edges, on both sides of each main edge. A side path's
-   main edge counts only if it's strictly above the straight line between that side path's ends, and
-   then costs its full loss. Otherwise that side path is clear: it adds nothing, and isn't split.
+   main edge counts only if it's more than 2 cm above the straight line between that side path's
+   ends, measured straight up on the rounded heights, and then costs its full loss. Otherwise that
+   side path is clear: it adds nothing, and isn't split.
 7. At a depth of 1 or more, a point never loses less than any one ridge before it would cost.
 8. If no ground rises above a point's line of sight, it loses the same at every depth from 1 up.
 9. A profile with a missing height is never drawn. That's a line that begins, after any spaces or
@@ -29,6 +30,8 @@ None.
     and at depth 0 a report is the same with any K that's accepted.
 15. A profile whose last sample would be lowered by more than 10,000.00 m is refused, wherever the
     receivers are and whatever the depth.
+16. Rounding the profile's heights and the curve's drop never turns ground that's on or under a side
+    path into a further edge.
 
 ## Other rules
 - Any sample can be a main edge, whether or not it's a crest.

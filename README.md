@@ -37,9 +37,16 @@ doesn't meet the need is grey, and an arrowhead under the section marks each rec
 loss is the knife-edge approximation of ITU-R P.526.
 
 The paths on either side of a main edge are its side paths. A side path's own main edge counts only
-if it's strictly above the straight line between that side path's ends. That has two limits:
-- The loss steps up by 6 dB or more as a second ridge rises through that line. In the second example
-  above, the ground at 6 km loses 23.37 dB if the 70 is changed to 45, and 29.41 dB if it's 45.01.
+if it's more than 2 cm above the straight line between that side path's ends, measured straight up.
+That allows for heights being rounded to the centimetre, so a sharp ridge on a flat earth is charged
+once, however finely its straight slopes are sampled. There are limits:
+- The loss steps up by 6 dB or more as a second ridge rises past those 2 cm. In the second example
+  above, the ground at 6 km loses 23.37 dB if the 70 is 45.02, and 29.42 dB if it's 45.03.
+- Rounding can still change which sample is a main edge, and so the loss. A sample that's close to a
+  side path's end may be its main edge without counting, and then nothing else on that path counts.
+- With K, a long straight slope really does bulge, so samples along it can count. With
+  `-t 10 -f 150 --at 10000:0 -k 1.33`, a ridge that's 100 m high at 5 km loses 18.76 dB by its
+  corners, and 24.88 dB with a sample every 100 m.
 - A rounded crest can still count several times, at 6 dB or more each. So depths over 2 overstate
   the loss on finely sampled hills.
 
@@ -112,7 +119,12 @@ Edges and loss:
   those of the paths on either side of it, down to the depth. There are at most 2^depth - 1 edges,
   and none counts twice.
 - Within that depth, a path adds nothing and isn't split in just three cases: it has no sample
-  between its ends, its main edge has no loss, or it's a side path whose main edge isn't above it.
+  between its ends, its main edge has no loss, or it's a side path whose main edge isn't more than
+  2 cm above it.
+- A side path's edge would still be above that path if it were a centimetre lower and the path's
+  ends a centimetre higher. That's the most that rounding a height and the curve's drop can do, so
+  they never make an edge of ground that's on or under a side path. That heights are read to the
+  nearest centimetre is only tested.
 - If no ground rises above a point's line of sight, it loses the same at every depth from 1 up.
 - Of two edges that count, the one with the larger Fresnel parameter never has a smaller loss, even
   after rounding, and even if the two are on different paths. No edge's loss is negative, and nor is
@@ -173,7 +185,7 @@ working out a point's loss, and not in reading, setting up, drawing or reporting
 - The report's text. Its lists of masts are read back, and compared with a new report at each
   height.
 - That on a flat earth, a blocked path loses the same when more samples are added along the same
-  straight slopes.
+  straight slopes, if their heights are whole centimetres. If they aren't, that a sharp ridge does.
 - That K leaves the picture's axes and legend alone, and is in its caption.
 - That terrain is green and no field is, and that a color that's looked up in the legend gives the
   field. That only air that isn't served is grey, and that it's lighter for a stronger field.

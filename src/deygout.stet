@@ -86,6 +86,10 @@ pub data Edge {
   loss: Int,   // hundredths of a decibel
 }
 
+// In centimetres. Rounding a height and the curve's drop can lift a sample by one, and sink a
+// path's ends by another.
+const rounding_allowance = 2
+
 // The edges of a path, in order from the transmitter. The path's main edge is at the given level.
 fn Site.edges(self, ray: Ray, level: Int) -> List<Edge> {
   proved require 1 <= level <= @depth + 1
@@ -107,13 +111,16 @@ fn Site.edges(self, ray: Ray, level: Int) -> List<Edge> {
     edge.ray.spans(edge.point) and edge.loss == @edge_loss(edge.ray, edge.point)
   }
 
+  // A side path's edge is more than 2 cm above that path.
+  claim every edge in result { edge.level == 1 or is_well_above(edge.ray, edge.point) }
+
   // The losses can be added up without overflow.
   claim result.size <= max(ray.to.x - ray.from.x - 1, 0)
   claim every edge in result { edge.loss <= knife_edge.max_loss }
 
-  // The main edge is only left out if it has no loss, or is a side path's and isn't above it.
+  // The main edge is only left out if it has no loss, or is a side path's and isn't well above it.
   claim if level <= @depth and @ridges.main_edge(ray) is some(main) and @edge_loss(ray, main) > 0 {
-    if level == 1 or is_above(ray, main) {
+    if level == 1 or is_well_above(ray, main) {
       result.has(Edge { ray, point: main, level, loss: @edge_loss(ray, main) })
     }
   }
@@ -123,8 +130,8 @@ fn Site.edges(self, ray: Ray, level: Int) -> List<Edge> {
   point = @ridges.main_edge(ray) else return []
 
   // A side path ends on an edge, so the ground beside that edge is always close under it. That
-  // ground has been charged already, and only what rises above the path is a further obstacle.
-  if level > 1 and ray.rise(point) <= 0 { return [] }
+  // ground has been charged already, and only what's well above the path is a further obstacle.
+  if level > 1 and ray.rise(point) <= rounding_allowance * (ray.to.x - ray.from.x) { return [] }
 
   loss = @edge_loss(ray, point)
   if loss == 0 { return [] }  // The path is clear.
@@ -239,6 +246,8 @@ pub proof fn rounding_never_makes_an_edge(
   spec d2 = edge.ray.to.x - edge.point.x
 
   claim ground * (d1 + d2) > from * d2 + to * d1
+
+  stays_above(edge.ray, edge.point, parts, from, ground, to)
 }
 
 // In dBµV/m, this many metres from an antenna that radiates one watt evenly in all directions.
@@ -270,6 +279,12 @@ spec fn is_above(ray: Ray, point: Point) -> Bool {
   point.y * (d1 + d2) > ray.from.y * d2 + ray.to.y * d1
 }
 
+// It's more than 2 cm higher, measured straight up.
+spec fn is_well_above(ray: Ray, point: Point) -> Bool {
+  (d1, d2) = (point.x - ray.from.x, ray.to.x - point.x)
+  (point.y - 2) * (d1 + d2) > ray.from.y * d2 + ray.to.y * d1
+}
+
 // The sample is strictly between the ray's ends. None there has a larger Fresnel parameter, and
 // those that are nearer the transmitter have smaller ones.
 spec fn is_main_edge(samples: [Point], ray: Ray, edge: Point) -> Bool {
@@ -290,18 +305,35 @@ spec fn Site.textbook_main_edge(self, ray: Ray) -> Point? {
 }
 
 // The path's main edge, and those of the paths on either side of it, down to the depth. A side
-// path's counts only if it's above that path.
+// path's counts only if it's more than 2 cm above that path.
 spec fn Site.textbook_edges(self, ray: Ray, level: Int) -> [Edge] {
   decreases @depth + 1 - level
 
   if not (1 <= level <= @depth) { return [] }
   main = @textbook_main_edge(ray) else return []
-  if level > 1 and not is_above(ray, main) { return [] }
+  if level > 1 and not is_well_above(ray, main) { return [] }
   loss = @edge_loss(ray, main)
   if loss == 0 { return [] }
   @textbook_edges(Ray { from: ray.from, to: main }, level + 1)
     + [Edge { ray, point: main, level, loss }]
     + @textbook_edges(Ray { from: main, to: ray.to }, level + 1)
+}
+
+proof fn stays_above(ray: Ray, point: Point, parts: Int, from: Int, ground: Int, to: Int) {
+  require ray.spans(point), is_well_above(ray, point), parts >= 1
+  require from <= (ray.from.y + 1) * parts, to <= (ray.to.y + 1) * parts
+  require ground >= (point.y - 1) * parts
+
+  spec d1 = point.x - ray.from.x
+  spec d2 = ray.to.x - point.x
+
+  claim ground * (d1 + d2) > from * d2 + to * d1
+
+  spec line = (ray.from.y + 1) * d2 + (ray.to.y + 1) * d1
+  prove (point.y - 1) * (d1 + d2) * parts > line * parts
+  prove ground * (d1 + d2) >= (point.y - 1) * parts * (d1 + d2)
+  prove from * d2 <= (ray.from.y + 1) * parts * d2
+  prove to * d1 <= (ray.to.y + 1) * parts * d1
 }
 
 proof fn search_finds_the_textbook_edge(site: Site, ray: Ray) {

@@ -64,10 +64,29 @@ test "a sharp ridge is charged once, however finely it's sampled" {
 }
 
 // The side path from the first ridge's crest passes 45 m above the second ridge's foot.
-test "a second ridge costs its full loss once it's above the side path, and nothing until then" {
-  (height, loss) = each((7000, 4216), (4501, 2941), (4500, 2337), (4499, 2337))
+test "a second ridge costs its full loss once it's over 2 cm above the side path, and none before" {
+  (height, loss) =
+    each((7000, 4216), (4503, 2942), (4502, 2337), (4501, 2337), (4500, 2337), (4499, 2337))
   profile = Profile([4000, 0, 9000, 0, height, 0, 0], 1000)
   expect far_reading(Site(profile, 2000, 900.0, 2), 0) == :air(loss)
+}
+
+// The side paths are so steep that 3 cm straight up is under 1 cm square to them.
+test "the 2 cm are measured straight up, on either side of the main edge" {
+  (above, count) = each((2, 1), (3, 3))
+  heights: List<Height> = [0, 300 + above, 600, 900, 600, 300 + above, 0]
+  site = Site(Profile(heights, 1), 0, 900.0, 2)
+  expect edges_to(site, site.profile.sample(6)).size == count
+}
+
+// The side path falls 5 cm in each metre. The sample beside the crest is 2 cm above it, and has a
+// larger parameter than the one halfway along, which is 20 cm above it.
+test "a side path is clear if its main edge doesn't count, whatever else is on it" {
+  var heights = List.filled(2001, Height(0))
+  (heights[1000], heights[1500]) = (5000, 2520)
+  expect edges_to(Site(Profile(heights, 1), 0, 900.0, 2), Point { x: 1_000_000, y: 0 }).size == 2
+  heights[1001] = 4997
+  expect edges_to(Site(Profile(heights, 1), 0, 900.0, 2), Point { x: 1_000_000, y: 0 }).size == 1
 }
 
 // Samples that are added along straight slopes are the same ground, so they can't be new edges.
@@ -146,17 +165,17 @@ fn model_loss(
   depth: Int,
   is_side_path: Bool = false,
 ) -> F64 {
-  var v = -F64.infinity(), edge = from
+  var v = -F64.infinity(), edge = from, edge_height = 0.0
   for (x, y) in ground {
     (d1, d2) = (x - from.0, to.0 - x)
     if d1 < 1e-7 or d2 < 1e-7 { continue }
     h = y - (from.1 * d2 + to.1 * d1) / (d1 + d2)
     here = h * (2.0 / wavelength * (1.0 / d1 + 1.0 / d2)).sqrt()
-    if here > v + 1e-10 { (v, edge) = (here, (x, y)) }
+    if here > v + 1e-10 { (v, edge, edge_height) = (here, (x, y), h) }
   }
 
   if depth == 0 or v <= -0.78 { return 0.0 }
-  if is_side_path and v < 1e-10 { return 0.0 }  // It's on or under the line, but for rounding.
+  if is_side_path and edge_height < 0.02 + 1e-10 { return 0.0 }  // Exactly 2 cm isn't enough.
   loss = (100.0 * (6.9 + 20.0 * ((v - 0.1).hypot(1.0) + v - 0.1).log10())).round() / 100.0
   if loss == 0.0 { return 0.0 }
   loss

@@ -38,9 +38,9 @@ fn refusal(message: Str) -> CommandResult {
 }
 
 // In centimetres. Low ridges whose crests make an arch have edges at many levels, and their shadow
-// stays within the legend's colors.
+// stays within the legend's colors. Each crest is just over 2 cm above its neighbors' path.
 const arch =
-  List.filled_by(41, i => terrain.Height(if i % 2 == 1 { 300 + i * (40 - i) / 2 } else { 0 }))
+  List.filled_by(41, i => terrain.Height(if i % 2 == 1 { 300 + 5 * i * (40 - i) / 8 } else { 0 }))
 
 fn arch_picture(spacing: Spacing, depth: Depth, top: geometry.Y?) -> List<u8> {
   site = Site(Profile(arch, spacing), 257, 433.92, depth)
