@@ -685,3 +685,37 @@ test "one that's 3 cm above it costs its full loss" with scenarios {
       """,
   )
 }
+
+// The rest of these tests are of what --out may replace.
+
+const survey = "0\n50\n0\n"
+const survey_link = "-s 1000 -t 10 -f 900 --at 2000:2"
+const survey_report = """
+  receiver at 2000 m, 2.00 m up
+    edge at 1000 m: level 1, v 4.82, 26.50 dB
+    diffraction 26.50 dB, path loss 124.05 dB, field 42.25 dBuV/m
+
+  """
+
+const not_a_picture = "--out names a file that isn't a picture, so it's been left as it was"
+
+test "a survey that's piped in isn't replaced by its picture" with scenarios {
+  with_tool(() => {
+    write_file("hills.txt", survey)
+    expect run_command("- {survey_link} --out hills.txt", input: survey) == refusal(not_a_picture)
+    expect read_file("hills.txt") == survey
+    expect run_command("hills.txt {survey_link}") == CommandResult { stdout: survey_report }
+  })
+}
+
+test "an old picture or an empty file is replaced" with scenarios {
+  (before, options, stdout) =
+    each(("P6\n1 1\n255\nabc", survey_link, survey_report), ("", "-s 1000 -t 10 -f 900", ""))
+  with_tool(() => {
+    write_file("old", before)
+    arguments = "- {options} --width 16 --height 6"
+    expect run_command("{arguments} --out old", input: survey) == CommandResult { stdout }
+    expect run_command("{arguments} --out new", input: survey) == CommandResult { stdout }
+    expect read_file_bytes("new") is some(picture) and read_file_bytes("old") == picture
+  })
+}

@@ -87,6 +87,17 @@ expect_exit 0 sh -c "$report -o /dev/null > /dev/null"
 expect_exit 3 sh -c "$report > /dev/full"
 expect_text err "couldn't write the report"
 
+# The name becomes a link to the profile once the program has been drawing for a fifth of a second.
+"$PROGRAM" fine -t 10 -f 150 --at 8000:2 --width 2400 --height 1200 -o late > out 2> err &
+while [ "$(cut -d ' ' -f 14 "/proc/$!/stat")" -lt 20 ]; do :; done
+ln -s fine late
+code=0
+wait $! || code=$?
+[ "$(wc -l < fine)" -eq 8001 ] || { echo 'the picture replaced the profile'; exit 1; }
+[ "$code" -eq 2 ]
+[ ! -s out ]
+expect_text err --out
+
 # A device or a socket may be both input and output, since it holds nothing to lose.
 expect_exit 2 sh -c '"$PROGRAM" - -t 20 -f 900 < /dev/null > /dev/null'
 expect_text err 'at least two heights'
