@@ -182,6 +182,36 @@ fn outputs(options: Options, take profile: Profile) -> Outputs {
   made
 }
 
+// The system has said that there's no regular file at the path, or that it's a link to standard
+// output, or else the file's first two bytes have been read, and are P6 or nothing.
+spec fn has_nothing_to_lose(path: Path) -> Bool {
+  any io.stat(name) returned found {
+    identical(name, path)
+      and if found is some(file) and file.kind is :file {
+        is_link_to_standard_output(path, file) or is_empty_or_picture(path)
+      }
+  }
+}
+
+spec fn is_link_to_standard_output(path: Path, file: io.Stat) -> Bool {
+  any io.stat_no_follow(name) returned some(entry) { identical(name, path) and entry.kind is :link }
+    and any io.stat(name) returned some(printed) {
+      identical(name, destination_name(none))
+        and (printed.device, printed.inode) == (file.device, file.inode)
+    }
+}
+
+spec fn is_empty_or_picture(path: Path) -> Bool {
+  any io.open(name) returned opened {
+    identical(name, path) and any io.File.read_at(file, at, start) returned size {
+      identical(file, opened)
+        and at == 0
+        and start.size == 2
+        and (size == 0 or (size == 2 and start[0] == 'P' and start[1] == '6'))
+    }
+  }
+}
+
 fn run(options: Options) {
   // The earth is flat unless K is given, and then it has that K.
   claim before outputs(_, profile) {
@@ -189,6 +219,14 @@ fn run(options: Options) {
       some(k) => profile.k_factor is some(used) and used == hundredths(k)
       none => profile.k_factor is none
     }
+  }
+
+  // What --out names holds nothing to lose, and that's found out after the picture is ready.
+  claim before io.save_or_print(out, _) {
+    Canvas.to_ppm returned _
+      and after Canvas.to_ppm returned _ {
+        if out is some(path) { has_nothing_to_lose(path) }
+      }
   }
 
   claim before io.save_or_print(_, _) { check_destination returned _ }
@@ -260,6 +298,10 @@ fn report_error(exit_code: u8, message: Str) -> u8 {
 }
 
 fn main() -> u8 {
+  // No file is changed but by the save that `run`'s claims are about.
+  claim never uses files except [files.read, io.save_or_print]
+  claim never uses io.save_or_print except [run]
+
   options = cli.read<Options>("shadow") catch e { return cli.report(e) }
   run(options) catch failure {
     return match failure {

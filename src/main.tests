@@ -1,6 +1,7 @@
 // These tests run the real main on a simulated machine.
+import file_details
 import server/scenarios {
-  CommandResult, read_file, read_file_bytes, run_command, start_command, write_file,
+  CommandResult, main_host, read_file, read_file_bytes, run_command, start_command, write_file,
 }
 
 const ridge = "0\n0\n90\n0\n0\n"
@@ -717,5 +718,38 @@ test "an old picture or an empty file is replaced" with scenarios {
     expect run_command("{arguments} --out old", input: survey) == CommandResult { stdout }
     expect run_command("{arguments} --out new", input: survey) == CommandResult { stdout }
     expect read_file_bytes("new") is some(picture) and read_file_bytes("old") == picture
+  })
+}
+
+fn make_link(target: Path, at: Path) {
+  main_host().edit_disk(disk => with Fs, Disk, FileInfo, FileControl = edit disk {
+    file_details.make_symlink(target, at) catch e { panic("{e}") }
+  })
+}
+
+// The command waits for its profile, so the file can come after the run has begun.
+test "whatever --out leads to is kept, unless it's empty or begins with P6" (rest: List<u8>)
+    with scenarios {
+  before = concat([each("", "P", "P6", "P3", "p6", " P6"), rest])
+  (is_link, comes_late) = (each(false, true), each(false, true))
+  with_tool(() => {
+    name = if is_link { "kept" } else { "out" }
+    if not comes_late { write_file(name, before) }
+    if is_link { make_link("kept", "out") }
+    command = start_command("- {survey_link} --width 1 --height 1 --out out")
+    expect command.wait_for_exit(1s) is none
+    if comes_late { write_file(name, before) }
+    command.type_text(survey)
+    command.close_input()
+    exit_code = command.wait_for_exit(1s)
+    after = read_file_bytes(name) else panic("the file is gone")
+    if before.is_empty() or before.starts_with("P6") {
+      expect exit_code == 0 and command.stdout() == survey_report
+      expect after.starts_with("P6\n1 1\n255\n") and after.size == 14
+    } else {
+      expect after == before
+      expect exit_code == 2 and command.stdout() == ""
+      expect command.stderr() == "shadow: {not_a_picture}\n"
+    }
   })
 }
