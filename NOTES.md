@@ -32,6 +32,8 @@ None.
     receivers are and whatever the depth.
 16. Rounding the profile's heights and the curve's drop never turns ground that's on or under a side
     path into a further edge.
+17. `--out` never replaces a file unless it's empty or begins with `P6`. That goes for what's there
+    when the picture is ready to save, but not for a swap at the very instant of saving.
 
 ## Other rules
 - Any sample can be a main edge, whether or not it's a crest.
@@ -55,7 +57,11 @@ None.
 - A height whose label wouldn't fit in the margin, such as -10000.01, gets no tick.
 - Without `--out`, the picture isn't written to a terminal. One that `--out` names is written to.
 - The picture never goes to the profile's file, even if standard input or output is redirected to it.
-  Behind a pipe, as in `cat hills | shadow - --out hills`, that file can't be known.
+- Rule 17's refusal comes after every other one, and before anything is drawn. A file that can't be
+  read is refused even if it's empty.
+- An `--out` that's a link to standard output's file, as /dev/stdout is, counts as standard output,
+  so `>>` adds the picture whatever the file holds. That file's own name comes under rule 17, and so
+  does a regular file behind /dev/stderr or /dev/fd/3.
 - The report never goes to the profile's file or the picture's, which may be a pipe or a terminal.
   Another device, such as /dev/null, may take both the picture and the report.
 - The picture is saved before the report is printed. If it can't be saved, there's no report.

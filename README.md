@@ -54,6 +54,10 @@ A picture usually takes a second or so. On a profile that's sampled every metre,
 an antenna at the foot of a long and perfectly straight slope takes far longer: 37 s for 50 km of
 it.
 
+`--out` replaces a regular file, or one behind a link, only if it's empty or begins with `P6`, as a
+picture does. Any other, or one that can't be read, is refused and left as it was, and no report is
+printed. That's checked before the picture is drawn, and again when it's ready to save.
+
 It exits with 2 if it refuses an option or the profile, and with 3 if it can't write the picture or
 the report.
 
@@ -170,6 +174,9 @@ Input and output:
 - With `--at`, no picture is written without `--out`.
 - Without `--out`, no picture is written unless the system says that the output isn't a terminal.
 - No picture is written if the system says, at the start, that the output is the profile's file.
+- No picture is saved to `--out` unless, once it's ready, the system says that there's no regular
+  file there, that it's a link to standard output, or that the file is empty or begins with `P6`.
+  Nothing else changes a file. The file could still be swapped between that look and the save.
 - No report is written if the system says, at the start, that the output is the profile's file, or
   that it's the picture's and isn't a character device.
 
@@ -195,6 +202,7 @@ working out a point's loss, and not in reading, setting up, drawing or reporting
 - The rest of reading the profile and the options, their defaults, and that each option has its
   effect on the picture. Their ranges are checked at run time, as they're read.
 - That the profile's file and the picture's are recognized behind a link or a redirection.
+- That an old picture or an empty file is replaced, and that a refused `--out` gets no report.
 - That reading stops at the first fault, the messages and the exit codes.
 - That the longest profile, and numbers at their limits, are drawn and reported on without running
   out of stack.

@@ -107,6 +107,30 @@ fn check_report_destination(profile: Path?, out: Path?) {
   }
 }
 
+// Any other file may be someone's survey, even if it isn't known to be the profile's.
+fn check_out_is_empty_or_picture(out: Path?) {
+  path = out else return
+  is_saved_over = is_file_to_replace(path) catch e { fail write_failure("picture", e) }
+  if not is_saved_over { return }
+
+  var start: [u8; 2] = [0; 2]
+  size = io.open(path).read_at(0, edit start) catch e {
+    fail Failure.refused("--out names a file that can't be read: {e}")
+  }
+
+  if start[..size] is not [] | ['P', '6'] {
+    fail Failure.refused("--out names a file that isn't a picture, so it's been left as it was")
+  }
+}
+
+// A link to standard output, such as /dev/stdout, is printed to even if it leads to a regular file.
+fn is_file_to_replace(path: Path) -> Bool {
+  file = io.stat(path) else return false
+  if file.kind is not :file { return false }
+  is_link = io.stat_no_follow(path) is some(entry) and entry.kind is :link
+  not (is_link and io.stat(destination_name(none)) is some(printed) and file.is_same_file(printed))
+}
+
 fn read_profile(path: Path?, spacing: Spacing) -> Profile {
   heights = {
     var parser = terrain.Parser.new()
@@ -169,6 +193,10 @@ fn outputs(options: Options, take profile: Profile) -> Outputs {
   site = Site(profile, option_in_centimetres(options.tx_height), options.frequency, options.depth)
   view = View.of(site, options.top.map(top => geometry.Y(option_in_centimetres(top))))
     else fail Failure.refused("--top must be above the lowest ground")
+
+  // This is the last refusal, so nobody waits for a picture that couldn't be saved.
+  check_out_is_empty_or_picture(options.out?.path())
+
   var made = Outputs { picture: none, report: none }
   if options.has_report() {
     made.report = report.text(site, options.budget(), options.at)
@@ -283,7 +311,9 @@ fn run(options: Options) {
 
   // The picture goes first, so that it's saved even if the report's reader stops early.
   if made.picture is some(picture) {
-    io.save_or_print(options.out?.path(), add => add(picture.to_ppm())) catch e {
+    ppm = picture.to_ppm()
+    check_out_is_empty_or_picture(options.out?.path())  // It may have changed meanwhile.
+    io.save_or_print(options.out?.path(), add => add(ppm)) catch e {
       fail write_failure("picture", e)
     }
   }

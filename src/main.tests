@@ -721,9 +721,39 @@ test "an old picture or an empty file is replaced" with scenarios {
   })
 }
 
+fn set_mode(path: Path, mode: Int) {
+  main_host().edit_disk(disk => with Fs, Disk, FileInfo, FileControl = edit disk {
+    file_details.chmod(path, mode) catch e { panic("{e}") }
+  })
+}
+
 fn make_link(target: Path, at: Path) {
   main_host().edit_disk(disk => with Fs, Disk, FileInfo, FileControl = edit disk {
     file_details.make_symlink(target, at) catch e { panic("{e}") }
+  })
+}
+
+test "a file that can't be read is kept, whatever it holds" with scenarios {
+  before = each(survey, "P6\n1 1\n255\nabc", "")
+  with_tool(() => {
+    write_file("out", before)
+    set_mode("out", 0o200)
+    expect run_command("- {survey_link} --out out", input: survey)
+      == refusal("--out names a file that can't be read: \"out\": access is denied")
+    set_mode("out", 0o600)
+    expect read_file("out") == before
+  })
+}
+
+test "any other refusal is named first" with scenarios {
+  (arguments, input, message) = each(
+    ("", "0\ntall\n", "line 2: expected one height in metres"),
+    ("--at 3:1", survey, "--at must be within the profile's 2 m"),
+    ("--top 0", survey, "--top must be above the lowest ground"),
+  )
+  with_tool(() => {
+    expect run_command("- -t 1 -f 1 {arguments} --out ridge", input: input) == refusal(message)
+    expect read_file("ridge") == ridge
   })
 }
 

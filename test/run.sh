@@ -87,6 +87,31 @@ expect_exit 0 sh -c "$report -o /dev/null > /dev/null"
 expect_exit 3 sh -c "$report > /dev/full"
 expect_text err "couldn't write the report"
 
+# Standard output is added to whatever it holds. Its file isn't replaced under its own name.
+draw='"$PROGRAM" ridge -t 20 -f 900 --width 2 --height 1'
+ln -s /dev/stdout printed
+for route in '' '-o /dev/stdout' '-o /dev/fd/1' '-o printed'; do
+  echo kept > other
+  expect_exit 0 sh -c "$draw $route >> other"
+  [ "$(head -n 2 other | tr '\n' ' ')" = 'kept P6 ' ]
+done
+
+for route in '-o other >> other' '-o other' '-o alias' '-o alias >&-'; do
+  echo kept > other
+  expect_exit 2 sh -c "$draw $route"
+  expect_text err --out
+  [ "$(cat other)" = kept ]
+done
+
+# A named pipe isn't read from, and a descriptor that's only open for writing can take the picture.
+mkfifo pipe
+timeout 20 cat pipe > piped &
+expect_exit 0 sh -c "$draw -o pipe"
+wait $!
+expect_exit 0 sh -c "$draw -o /dev/fd/3 3> other"
+[ "$(wc -c < piped)" -eq 17 ]
+cmp piped other
+
 # The name becomes a link to the profile once the program has been drawing for a fifth of a second.
 "$PROGRAM" fine -t 10 -f 150 --at 8000:2 --width 2400 --height 1200 -o late > out 2> err &
 while [ "$(cut -d ' ' -f 14 "/proc/$!/stat")" -lt 20 ]; do :; done
