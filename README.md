@@ -18,6 +18,9 @@ the last. A missing height would move the hills, so each of these is refused by 
 - A blank line between two heights.
 - A height that rounds to -9999.00, which marks a gap in elevation data.
 
+Those are the only three signs. Any other mark for a gap, such as -999 or -9999.9, is taken as a
+height.
+
 | Option | Meaning | Default |
 |-|-|-|
 | `-t`, `--tx-height` | The antenna's height above the ground, in metres | required |
@@ -109,8 +112,11 @@ one at each shore and none between, its bulge is missed.
 
 That bulge is a rounded crest, so beyond the horizon it counts again at each level. Over 50 km of
 water at 450 MHz, with masts of 30 and 10 m, a sample every 30 m and a K of 1.33, depths 1, 2 and 3
-give 8, 22 and 46 dB. It's slower too. With a sample every metre, the picture of those 50 km takes
-2 s, and one of 1,000 km of sea takes 35 s. Listing masts across that sea at depth 100 takes a minute.
+give 8, 22 and 46 dB. Water has no rule of its own, and a smooth surface is no knife edge. So **over
+a long smooth stretch the loss can be far too low, as well as too high,** however it's sampled.
+
+It's slower too. With a sample every metre, the picture of those 50 km takes 2 s, and one of
+1,000 km of sea takes 35 s. Listing masts across that sea at depth 100 takes a minute.
 
 ## What's proved
 With K, a path's samples and its far end are the lowered ones.
