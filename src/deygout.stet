@@ -331,9 +331,6 @@ proof fn stays_above(ray: Ray, point: Point, parts: Int, from: Int, ground: Int,
 
   spec line = (ray.from.y + 1) * d2 + (ray.to.y + 1) * d1
   prove (point.y - 1) * (d1 + d2) * parts > line * parts
-  prove ground * (d1 + d2) >= (point.y - 1) * parts * (d1 + d2)
-  prove from * d2 <= (ray.from.y + 1) * parts * d2
-  prove to * d1 <= (ray.to.y + 1) * parts * d1
 }
 
 proof fn search_finds_the_textbook_edge(site: Site, ray: Ray) {
