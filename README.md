@@ -132,9 +132,9 @@ Edges and loss:
   between its ends, its main edge has no loss, or it's a side path whose main edge isn't more than
   2 cm above it.
 - A side path's edge would still be above that path if it were a centimetre lower and the path's
-  ends a centimetre higher. That's the most that rounding a height and the curve's drop can do, so
-  they never make an edge of ground that's on or under a side path. That heights are read to the
-  nearest centimetre is only tested.
+  ends a centimetre higher. That's the most that rounding the profile's heights and the curve's drop
+  can do, so they never make an edge of ground that's on or under a side path. That those heights
+  are read to the nearest centimetre is only tested.
 - If no ground rises above a point's line of sight, it loses the same at every depth from 1 up.
 - Of two edges that count, the one with the larger Fresnel parameter never has a smaller loss, even
   after rounding, and even if the two are on different paths. No edge's loss is negative, and nor is
@@ -182,7 +182,7 @@ Input and output:
 - No picture is written if the system says, at the start, that the output is the profile's file.
 - No picture is saved to `--out` unless, once it's ready, the system says that there's no regular
   file there, that it's a link to standard output, or that the file is empty or begins with `P6`.
-  Nothing else changes a file. The file could still be swapped between that look and the save.
+  The program saves nothing else. The file could still be swapped between that look and the save.
 - No report is written if the system says, at the start, that the output is the profile's file, or
   that it's the picture's and isn't a character device.
 
@@ -198,7 +198,8 @@ working out a point's loss, and not in reading, setting up, drawing or reporting
 - The report's text. Its lists of masts are read back, and compared with a new report at each
   height.
 - That on a flat earth, a blocked path loses the same when more samples are added along the same
-  straight slopes, if their heights are whole centimetres. If they aren't, that a sharp ridge does.
+  straight slopes, if their heights are whole centimetres. With other heights, that's tested only
+  for a single sharp ridge.
 - That K leaves the picture's axes and legend alone, and is in its caption.
 - That terrain is green and no field is, and that a color that's looked up in the legend gives the
   field. That only air that isn't served is grey, and that it's lighter for a stronger field.
