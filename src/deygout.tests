@@ -1,4 +1,3 @@
-import arrays
 import random
 import ./terrain { Height }
 
@@ -244,10 +243,9 @@ test "a further edge is above its side path even before anything is rounded" {
     ground = profile.sample(rng.below(surveyed.size))
     for edge in site.edges_to(Point { x: ground.x, y: ground.y + 150 * rng.below(2) }) {
       if edge.level == 1 { continue }
-      [from, crest, to] = arrays.map([edge.ray.from, edge.point, edge.ray.to], point => {
-        metres(point.y) + errors[point.x / profile.stride]
-      })
-
+      points = [edge.ray.from, edge.point, edge.ray.to]
+      [from, crest, to] = points.map(point => metres(point.y) + errors[point.x / profile.stride])
+        else panic("there are three")
       (d1, d2) = (F64(edge.point.x - edge.ray.from.x), F64(edge.ray.to.x - edge.point.x))
       expect crest - (from * d2 + to * d1) / (d1 + d2) > 1e-10
     }
