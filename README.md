@@ -149,8 +149,8 @@ The earth's curve:
   last sample would be lowered by 10,000.00 m or less.
 - The curve never clears a blocked path. If a sample is a centimetre or more above a point's line of
   sight on a flat earth, that point loses at least 6 dB with any K, at a depth of 1 or more. It can
-  still lose less than on a flat earth, since K can change which ridges count. REVIEWS.md has a link
-  that gains 10 dB.
+  still lose less than on a flat earth, since K can change which ridges count. Heights 0, 50, 70,
+  80, 70, 60 with `-s 1000 -t 20 -f 900 --at 5000:10` lose 43.78 dB, and 33.29 dB with `-k 1.33`.
 - K changes a link's path loss and field only by the change in its diffraction, and doesn't move the
   receiver. At depth 0, a link's numbers are the same with any K or none.
 
