@@ -463,6 +463,46 @@ test "a margin of zero is served" with scenarios {
   )
 }
 
+test "of two ridges that tie, the nearer is the main edge" with scenarios {
+  expect_report(
+    "- -s 1000 -t 10 -f 900 --at 4000:10",
+    "0\n50\n0\n50\n0\n",
+    """
+      receiver at 4000 m, 10.00 m up
+        edge at 1000 m: level 1, v 3.58, 23.92 dB
+        edge at 3000 m: level 2, v 2.53, 20.98 dB
+        diffraction 44.90 dB, path loss 148.47 dB, field 17.83 dBuV/m
+      """,
+  )
+}
+
+test "within a wavelength, a receiver has the figures of one wavelength" with scenarios {
+  expect_report(
+    "- -s 1000 -t 0 -f 3 --at 50:0 --at 200:0",
+    "0\n0\n",
+    """
+      receiver at 50 m, 0.00 m up
+        diffraction 0.00 dB, path loss 21.98 dB, field 94.78 dBuV/m
+      receiver at 200 m, 0.00 m up
+        diffraction 0.00 dB, path loss 28.01 dB, field 88.75 dBuV/m
+      """,
+  )
+}
+
+test "a list of masts may have just one height" with scenarios {
+  expect_report(
+    "- -s 5 -t 10 -f 900 --at 5:10 --need 120.7",
+    "0\n0\n",
+    """
+      receiver at 5 m, 10.00 m up
+        diffraction 0.00 dB, path loss 45.51 dB, field 120.79 dBuV/m
+        margin 0.09 dB, served
+        receiver masts: 10 m
+      transmitter masts: 10 m
+      """,
+  )
+}
+
 test "the command's picture has the power, the need and the receivers" with scenarios {
   with_tool(() => {
     options = "--at 2000:2 --at 700:10 --power 10.004 --need 40.006 --width 480 --height 200"
@@ -617,6 +657,19 @@ test "a profile that would be lowered too far is refused, wherever the receivers
       == refusal("--k-factor would lower the last sample by more than 10000 m")
     expect read_file("out.ppm") is none
   })
+}
+
+test "the curve can change which ridges count, and so lower the loss" with scenarios {
+  expect_report(
+    "- -s 1000 -t 20 -f 900 --at 5000:10 -k 1.33",
+    "0\n50\n70\n80\n70\n60\n",
+    """
+      receiver at 5000 m, 10.00 m up
+        edge at 1000 m: level 2, v 0.96, 13.67 dB
+        edge at 3000 m: level 1, v 2.15, 19.62 dB
+        diffraction 33.29 dB, path loss 138.80 dB, field 27.50 dBuV/m
+      """,
+  )
 }
 
 test "K may be at either end of its range" with scenarios {
@@ -781,5 +834,57 @@ test "whatever --out leads to is kept, unless it's empty or begins with P6" (res
       expect exit_code == 2 and command.stdout() == ""
       expect command.stderr() == "shadow: {not_a_picture}\n"
     }
+  })
+}
+
+test "a bad top is named before a file that isn't a picture" with scenarios {
+  with_tool(() => {
+    write_file("notes.txt", "not a picture\n")
+    expect run_command("- {survey_link} --top 20 --out notes.txt", input: "20\n50\n30\n")
+      == refusal("--top must be above the lowest ground")
+    expect read_file("notes.txt") == "not a picture\n"
+  })
+}
+
+// Each run has the fault that's named, and the one that would be named next.
+test "refusals come in the order of the steps" with scenarios {
+  (arguments, input, message) = each(
+    ("bad --out bad", "", "the picture would overwrite the profile"),
+    ("- -s 178500 -k 1", "0\n0\n0\ntall\n", "line 4: expected one height in metres"),
+    (
+      "- -s 178500 -k 1 --at 357001:1",
+      survey,
+      "--k-factor would lower the last sample by more than 10000 m",
+    ),
+    ("- --at 3:1 --top 0", survey, "--at must be within the profile's 2 m"),
+  )
+  with_tool(() => {
+    write_file("bad", "0\ntall\n")
+    expect run_command("{arguments} -t 1 -f 1", input: input) == refusal(message)
+  })
+}
+
+test "the picture isn't saved over the profile under another spelling" with scenarios {
+  with_tool(() => {
+    write_file("hills.txt", survey)
+    expect run_command("hills.txt -s 1000 -t 10 -f 900 --out ./hills.txt")
+      == refusal("the picture would overwrite the profile")
+    expect read_file("hills.txt") == survey
+  })
+}
+
+test "there's no report if the picture's folder is missing" with scenarios {
+  with_tool(() => {
+    result = run_command("- {survey_link} --out missing/out.ppm", input: survey)
+    expect result.exit_code == 3 and result.stdout == ""
+    expect result.stderr.starts_with("shadow: couldn't write the picture: ")
+    expect read_file("missing/out.ppm") is none
+  })
+}
+
+test "a bad height is refused even if it's beyond the last receiver" with scenarios {
+  with_tool(() => {
+    expect run_command("- -s 1000 -t 10 -f 900 --at 1000:2", input: "0\n50\n-32768\n0\n")
+      == refusal("line 3: a height must be from -10000 to 10000 metres")
   })
 }
