@@ -1,7 +1,18 @@
 import ./deygout { Depth, Mast, Megahertz }
 import ./geometry { Y }
+import ./helpers { curved, is_green, is_grey }
 import ./labels
-import ./terrain { Height, KFactor, Profile, Spacing }
+import ./terrain { Height, Profile, Spacing }
+
+fn frame_of(width: Side, height: Side) -> Frame {
+  Frame.of(width, height) else panic("a picture of this size has margins")
+}
+
+// The smallest picture that has margins. Its section is 376 columns by 162 rows.
+const small_frame = frame_of(480, 200)
+
+// In that section, a row of this view is a metre.
+const metre_view = View { bottom: -6200, top: 10_000 }
 
 expect round_values(0, 12_000, 8) == [0, 2000, 4000, 6000, 8000, 10_000, 12_000]
 expect round_values(-130, 95, 5) == [-100, -50, 0, 50]
@@ -12,12 +23,18 @@ test "a small picture has no margins" {
 }
 
 fn expect_section_is_untouched(site: Site, view: View) {
-  frame = Frame.of(480, 200) else panic("this is the smallest picture with margins")
   canvas = draw(site, view, 480, 200)
-  section = Section { site, view, scale: Scale.of(site), columns: frame.columns, rows: frame.rows }
-  for column in 0..frame.columns {
-    for row in 0..frame.rows {
-      expect canvas.get(frame.left + column, frame.top + row)
+  section = Section {
+    site,
+    view,
+    scale: Scale.of(site),
+    columns: small_frame.columns,
+    rows: small_frame.rows,
+  }
+
+  for column in 0..small_frame.columns {
+    for row in 0..small_frame.rows {
+      expect canvas.get(small_frame.left + column, small_frame.top + row)
         == Pixel.of(section.color(column, row))
     }
   }
@@ -39,19 +56,18 @@ test "any site can be labeled" (
 ) {
   site = Site(Profile(copy heights[..], spacing), mast, frequency, depth)
   view = View.of(site, top) else return
-  frame = Frame.of(480, 200) else panic("this is the smallest picture with margins")
   var canvas = Canvas(1, 1, (_, _) => paper)
-  frame.draw_heights(edit canvas, view)
-  frame.draw_distances(edit canvas, site.profile.length_in_metres())
-  frame.draw_legend(edit canvas, Scale.of(site), budget)
-  frame.draw_mast(edit canvas, site, view)
-  frame.draw_titles(edit canvas, site, budget)
+  small_frame.draw_heights(edit canvas, view)
+  small_frame.draw_distances(edit canvas, site.profile.length_in_metres())
+  small_frame.draw_legend(edit canvas, Scale.of(site), budget)
+  small_frame.draw_mast(edit canvas, site, view)
+  small_frame.draw_titles(edit canvas, site, budget)
 }
 
-// The antenna is 30 m up on the first sample, and the view is one metre to a row.
+// The antenna is 30 m up on the first sample.
 test "the mast, the ticks and the legend line up with the section" {
   site = Site(Profile([2000, 0], 1000), 3000, 900.0, 2)
-  canvas = draw(site, View { bottom: -6200, top: 10_000 }, 480, 200)
+  canvas = draw(site, metre_view, 480, 200)
   mast_rows = List.filled_by(200, row => row).filter(row => canvas.get(57, row) == mast_ink)
   expect (mast_rows.first(), mast_rows.last()) == (some(20 + 50), some(20 + 79))
   expect canvas.get(56, 20 + 100) == ink           // 0 m
@@ -61,7 +77,7 @@ test "the mast, the ticks and the legend line up with the section" {
 
 test "an antenna that's above the top isn't drawn" {
   site = Site(Profile([2000, 0], 1000), 8100, 900.0, 2)
-  canvas = draw(site, View { bottom: -6200, top: 10_000 }, 480, 200)
+  canvas = draw(site, metre_view, 480, 200)
   expect canvas.get(57, 20) == mast_ink
   for row in 0..200 { expect canvas.get(56, row) != mast_ink }
 }
@@ -69,7 +85,7 @@ test "an antenna that's above the top isn't drawn" {
 // The rest of these tests read the labels back out of the pixels.
 
 fn blank(width: Side, height: Side) -> (Canvas, Frame) {
-  (Canvas(width, height, (_, _) => paper), Frame.of(width, height) else panic("it has margins"))
+  (Canvas(width, height, (_, _) => paper), frame_of(width, height))
 }
 
 // Each tick under the section, as its column in the section and the label that's centered on it.
@@ -107,14 +123,12 @@ fn legend_ticks(canvas: Canvas, frame: Frame) -> List<(Int, Text)> {
 
 fn number(text: Str) -> F64 { text.to_float() else panic("{text} isn't a number") }
 
-// The section is 376 columns by 162 rows, and a row is a metre.
 test "what the labels of a whole picture say" {
   site = Site(Profile([2000, 0, 0], 6000), 3050, 433.92, 3)
-  canvas = draw(site, View { bottom: -6200, top: 10_000 }, 480, 200)
-  frame = Frame.of(480, 200) else panic("it has margins")
+  canvas = draw(site, metre_view, 480, 200)
   expect labels.on_row(canvas, 9, 0, 480, 1, ink).map(label => label.text)
     == ["433.92 MHz, mast 30.5 m, depth 3", "dBµV/m at 1 W EIRP"]
-  expect distance_ticks(canvas, frame) == [
+  expect distance_ticks(canvas, small_frame) == [
     (0, "0 km"),
     (62, "2 km"),
     (125, "4 km"),
@@ -125,8 +139,8 @@ test "what the labels of a whole picture say" {
   ]
 
   // The antenna covers the tick at 50 m.
-  expect height_ticks(canvas, frame) == [(0, "100 m"), (100, "0 m"), (150, "-50 m")]
-  expect legend_ticks(canvas, frame).map(tick => tick.1).join(" ")
+  expect height_ticks(canvas, small_frame) == [(0, "100 m"), (100, "0 m"), (150, "-50 m")]
+  expect legend_ticks(canvas, small_frame).map(tick => tick.1).join(" ")
     == "80 70 60 50 40 30 20 10 0 -10 -20"
 }
 
@@ -185,7 +199,7 @@ test "a color that's looked up in the legend gives the field that's worked out b
   heights: List<Height> = [0, 0, 0, 0, 0, 15_000, 0, 0, 0, 0, 0]
   site = Site(Profile(heights, 1000), 1000, 299.792458, depth)
   canvas = draw(site, View { bottom: -5150, top: 31_050 }, 480, 400)
-  frame = Frame.of(480, 400) else panic("it has margins")
+  frame = frame_of(480, 400)
   seen = canvas.get(frame.left + 338, frame.top + 300)
   row = List
       .filled_by(frame.rows, row => canvas.get(frame.right() + 10, frame.top + row))
@@ -215,14 +229,15 @@ test "the power moves the legend's numbers and is in the caption, but changes no
     (-10_000, "-100 dBW", 0, "-20 -30 -40 -50 -60 -70 -80 -90 -100 -110 -120"),
   )
   site = Site(Profile([2000, 9000, 0], 6000), 3050, 433.92, 3)
-  view = View { bottom: -6200, top: 10_000 }
-  (plain, canvas) = (draw(site, view, 480, 200), draw(site, view, 480, 200, Budget { power }))
-  frame = Frame.of(480, 200) else panic("it has margins")
+  (plain, canvas) =
+    (draw(site, metre_view, 480, 200), draw(site, metre_view, 480, 200, Budget { power }))
   expect captions(canvas, 9) == ["433.92 MHz, mast 30.5 m, depth 3", "dBµV/m at {caption} EIRP"]
-  ticks = legend_ticks(canvas, frame)
+  ticks = legend_ticks(canvas, small_frame)
   expect ticks[0].0 == first_row and ticks.map(tick => tick.1).join(" ") == numbers
-  for row in frame.top..200 {
-    for column in 0..frame.right() + 15 { expect canvas.get(column, row) == plain.get(column, row) }
+  for row in small_frame.top..200 {
+    for column in 0..small_frame.right() + 15 {
+      expect canvas.get(column, row) == plain.get(column, row)
+    }
   }
 }
 
@@ -243,17 +258,12 @@ test "captions that don't fit on one line take two" {
 // At 10 dBW the legend runs from 90 down to -10 over 162 rows, so 40 is after the 81st.
 test "the legend is grey below the need, which the caption gives" {
   site = Site(Profile([2000, 9000, 0], 6000), 2000, 900.0, 2)
-  view = View { bottom: -6200, top: 10_000 }
-  plain = draw(site, view, 480, 200)
-  canvas = draw(site, view, 480, 200, Budget { power: 1000, need: 4000 })
+  plain = draw(site, metre_view, 480, 200)
+  canvas = draw(site, metre_view, 480, 200, Budget { power: 1000, need: 4000 })
   expect captions(canvas, 9) == ["900 MHz, mast 20 m, depth 2", "dBµV/m at 10 dBW EIRP, need 40"]
   for row in 20..182 {
     pixel = canvas.get(444, row)
-    expect if row < 20 + 81 {
-      pixel == plain.get(444, row)
-    } else {
-      pixel.red == pixel.green == pixel.blue
-    }
+    expect if row < 20 + 81 { pixel == plain.get(444, row) } else { is_grey(pixel) }
   }
 }
 
@@ -264,7 +274,7 @@ test "each receiver is marked under the section, and nothing else is covered" {
   receivers = [1, 3000, 4000, 12_000].map(distance => Receiver { distance, height: 0 })
   plain = draw(site, view, width, height)
   canvas = draw(site, view, width, height, Budget {}, receivers)
-  frame = Frame.of(width, height) else panic("it has margins")
+  frame = frame_of(width, height)
   var feet = List<Int>()
   for column in 0..width {
     for row in 0..height {
@@ -280,28 +290,20 @@ test "each receiver is marked under the section, and nothing else is covered" {
     == [0, frame.columns / 4, frame.columns / 3, frame.columns - 1]
 }
 
-fn curved(take flat: Profile, k_factor: KFactor) -> Profile {
-  flat.curved(k_factor) else panic("it's short enough")
-}
-
 test "the caption gives K, and the axes, the legend and the hills stay put" {
   (k_factor, text) = each((133, "1.33"), (10, "0.1"), (10_000, "100"))
   flat = Profile([2000, 9000, 0], 25_000)
-  view = View { bottom: -6200, top: 10_000 }
-  plain = draw(Site(flat, 2000, 900.0, 2), view, 480, 200)
-  canvas = draw(Site(curved(flat, k_factor), 2000, 900.0, 2), view, 480, 200)
-  frame = Frame.of(480, 200) else panic("it has margins")
+  plain = draw(Site(flat, 2000, 900.0, 2), metre_view, 480, 200)
+  canvas = draw(Site(curved(flat, k_factor), 2000, 900.0, 2), metre_view, 480, 200)
   expect captions(canvas, 9) == ["900 MHz, mast 20 m, depth 2, k {text}", "dBµV/m at 1 W EIRP"]
-  for row in frame.top..200 {
+  for row in small_frame.top..200 {
     for column in 0..480 {
       (before, after) = (plain.get(column, row), canvas.get(column, row))
-      is_inside = frame.left <= column < frame.right() and row < frame.bottom()
+      is_inside = small_frame.left <= column < small_frame.right() and row < small_frame.bottom()
       if not is_inside or is_green(before) or is_green(after) { expect after == before }
     }
   }
 }
-
-fn is_green(pixel: Pixel) -> Bool { pixel.green > max(pixel.red, pixel.blue) }
 
 test "the longest caption with K fits the smallest picture" {
   site = Site(curved(Profile([0, 0], 1000), 9999), 999_999, 2_999_999.999999, 100)

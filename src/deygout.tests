@@ -1,4 +1,5 @@
 import random
+import ./helpers { curved }
 import ./terrain { Height }
 
 // Three ridges on a 10 km plain, with a wavelength of one metre.
@@ -111,10 +112,6 @@ test "a blocked path loses the same however finely its slopes are sampled" (
       expect fine.reading(receiver) == coarse.reading(receiver)
     }
   }
-}
-
-fn curved(take flat: Profile, k_factor: terrain.KFactor) -> Profile {
-  flat.curved(k_factor) else panic("it's short enough")
 }
 
 // The crest is 20 m under the line of sight on a flat earth. It's lowered by 36.88 m and the line

@@ -1,4 +1,5 @@
 import ./deygout { Depth, Megahertz }
+import ./helpers { curved }
 import ./terrain { Height, KFactor, Spacing }
 
 fn link_to(site: Site, distance: Distance, height: Mast) -> Link {
@@ -49,7 +50,7 @@ test "the curve changes a link only by its diffraction" (
 ) {
   (spacing, depth) = (each(7, 28_000), each(0, 2))
   flat = Profile(copy heights[..], spacing)
-  round = flat.curved(k_factor) else panic("112 km is short enough for any K")
+  round = curved(flat, k_factor)  // 112 km is short enough for any K.
   distance = each(1, spacing + 1, 4 * spacing)
   before = link_to(Site(flat, masts.0, frequency, depth), distance, masts.1)
   after = link_to(Site(round, masts.0, frequency, depth), distance, masts.1)

@@ -3,6 +3,7 @@ import file_details
 import server/scenarios {
   CommandResult, main_host, read_file, read_file_bytes, run_command, start_command, write_file,
 }
+import ./helpers { is_green, is_grey }
 
 const ridge = "0\n0\n90\n0\n0\n"
 
@@ -21,13 +22,14 @@ fn sketch(arguments: Str, input: Str = "") -> List<Text> {
 }
 
 fn letter(rgb: [u8]) -> Text {
-  if rgb[1] > max(rgb[0], rgb[2]) {
+  pixel = canvas.Pixel { red: rgb[0], green: rgb[1], blue: rgb[2] }
+  if is_green(pixel) {
     "#"
-  } else if rgb[0] == rgb[1] == rgb[2] {
+  } else if is_grey(pixel) {
     "-"
-  } else if rgb[0] > 235 {
+  } else if pixel.red > 235 {
     "O"
-  } else if rgb[0] > 150 {
+  } else if pixel.red > 150 {
     "o"
   } else {
     "."

@@ -1,4 +1,5 @@
 import random
+import ./helpers { curved }
 import ./terrain { Height, Profile }
 
 expect [0, -1, 5, -64, 14_194].map(two_places) == ["0.00", "-0.01", "0.05", "-0.64", "141.94"]
@@ -28,7 +29,7 @@ fn listed(report: Str, label: Str) -> List<Int> {
 test "a mast is listed just when a new site or receiver at that height has the need" {
   var rng = random.new(each(0..30))
   flat = Profile(List.filled_by(3 + rng.below(9), _ => Height(rng.below(15_000))), 700)
-  profile = each(flat, flat.curved(10) else panic("it's short enough"))
+  profile = each(flat, curved(flat, 10))
   receivers = List.filled_by(1 + rng.below(3), _ => {
     Receiver { distance: 1 + rng.below(profile.length_in_metres()), height: rng.below(9000) }
   })

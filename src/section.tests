@@ -1,5 +1,6 @@
 import ./canvas { Pixel }
 import ./deygout { Mast }
+import ./helpers { curved, is_green }
 import ./link { Receiver }
 import ./report
 import ./terrain { Heights, Profile }
@@ -58,7 +59,7 @@ test "a pixel is green just when its middle is below the ground" (heights: Heigh
       expect F64(view.top - point.y)
         .is_near((F64(row) + 0.5) / 9.0 * F64(view.top - view.bottom), 0.501)
       pixel = Pixel.of(section.color(column, row))
-      expect (pixel.green > max(pixel.red, pixel.blue)) == site.profile.is_below_ground(point)
+      expect is_green(pixel) == site.profile.is_below_ground(point)
     }
   }
 }
@@ -67,7 +68,7 @@ test "a pixel is green just when its middle is below the ground" (heights: Heigh
 // receiver's field as the report prints it, or the next one up.
 test "a pixel turns grey at just the need at which the report says it isn't served" {
   flat = Profile([4000, 0, 9000, 0, 7000, 0], 1000)
-  site = Site(each(flat, flat.curved(10) else panic("it's short enough")), 2000, 900.0, 2)
+  site = Site(each(flat, curved(flat, 10)), 2000, 900.0, 2)
   (view, scale) = (View { bottom: -1000, top: 14_000 }, Scale.of(site))
   plain = Section { site, view, scale, columns: 20, rows: 10 }
   (power, excess) = (each(0, -351, 10_000), each(0, 1))

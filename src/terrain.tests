@@ -1,3 +1,5 @@
+import ./helpers { curved }
+
 fn parse(text: Str) -> Heights {
   var parser = Parser.new()
   for line in text.lines() { parser.add(line) }
@@ -134,7 +136,7 @@ test "half a centimetre is rounded up" {
 }
 
 test "a point between samples is lowered by its own distance" {
-  profile = level_ground(2, 50_000).curved(133) else panic("it's short enough")
+  profile = curved(level_ground(2, 50_000), 133)
   expect profile.lowered(Point { x: 500_000, y: 1000 }) == Point { x: 500_000, y: 1000 - 3688 }
 }
 

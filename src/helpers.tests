@@ -1,0 +1,11 @@
+// What the tests of several modules share.
+import ./canvas { Pixel }
+import ./terrain { KFactor, Profile }
+
+pub fn curved(take flat: Profile, k_factor: KFactor) -> Profile {
+  flat.curved(k_factor) else panic("the profile is short enough for this K")
+}
+
+// Only terrain should be green, and only air that isn't served should be grey.
+pub fn is_green(pixel: Pixel) -> Bool { pixel.green > max(pixel.red, pixel.blue) }
+pub fn is_grey(pixel: Pixel) -> Bool { pixel.red == pixel.green == pixel.blue }
