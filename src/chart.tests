@@ -14,9 +14,52 @@ const small_frame = frame_of(480, 200)
 // In that section, a row of this view is a metre.
 const metre_view = View { bottom: -6200, top: 10_000 }
 
-expect round_values(0, 12_000, 8) == [0, 2000, 4000, 6000, 8000, 10_000, 12_000]
-expect round_values(-130, 95, 5) == [-100, -50, 0, 50]
-expect round_values(0, 1, 8) == [0, 1]
+fn blank(width: Side, height: Side) -> (Canvas, Frame) {
+  (Canvas(width, height, (_, _) => paper), frame_of(width, height))
+}
+
+// Reading the labels back out of the pixels.
+
+// Each tick under the section, as its column in the section and the label that's centered on it.
+fn distance_ticks(canvas: Canvas, frame: Frame) -> List<(Int, Text)> {
+  found = labels.on_row(canvas, frame.bottom() + 9 * frame.dot, 0, canvas.width, frame.dot, ink)
+  columns = List
+    .filled_by(frame.columns, column => column)
+    .filter(column => canvas.get(frame.left + column, frame.bottom()) == ink)
+  expect found.size == columns.size
+  List.filled_by(columns.size, i => {
+    expect (found[i].left + found[i].right) / 2 == frame.left + columns[i]
+    (columns[i], found[i].text)
+  })
+}
+
+// Each tick in a column of the picture, as its row in the section and the label that's level with
+// it.
+fn side_ticks(canvas: Canvas, frame: Frame, column: Int, from: Int, to: Int) -> List<(Int, Text)> {
+  List
+    .filled_by(frame.rows, row => row)
+    .filter(row => canvas.get(column, frame.top + row) == ink)
+    .map(row => {
+      found = labels.on_row(canvas, frame.top + row, from, to, frame.dot, ink)
+      (row, found.map(label => label.text).join("|"))
+    })
+}
+
+fn height_ticks(canvas: Canvas, frame: Frame) -> List<(Int, Text)> {
+  side_ticks(canvas, frame, frame.left - 3 * frame.dot, 0, frame.left - 8 * frame.dot)
+}
+
+fn legend_ticks(canvas: Canvas, frame: Frame) -> List<(Int, Text)> {
+  side_ticks(canvas, frame, frame.right() + 15 * frame.dot, frame.right(), canvas.width)
+}
+
+fn captions(canvas: Canvas, row: Int, dot: Int = 1) -> List<Text> {
+  labels.on_row(canvas, row * dot, 0, canvas.width, dot, ink).map(label => label.text)
+}
+
+fn number(text: Str) -> F64 { text.to_float() else panic("{text} isn't a number") }
+
+// The picture as a whole.
 
 test "a small picture has no margins" {
   expect Frame.of(479, 600) is none and Frame.of(1200, 199) is none
@@ -75,54 +118,6 @@ test "the mast, the ticks and the legend line up with the section" {
   expect canvas.get(444, 20 + 40) == Pixel.of(Scale.of(site).color(75.0))
 }
 
-test "an antenna that's above the top isn't drawn" {
-  site = Site(Profile([2000, 0], 1000), 8100, 900.0, 2)
-  canvas = draw(site, metre_view, 480, 200)
-  expect canvas.get(57, 20) == mast_ink
-  for row in 0..200 { expect canvas.get(56, row) != mast_ink }
-}
-
-// The rest of these tests read the labels back out of the pixels.
-
-fn blank(width: Side, height: Side) -> (Canvas, Frame) {
-  (Canvas(width, height, (_, _) => paper), frame_of(width, height))
-}
-
-// Each tick under the section, as its column in the section and the label that's centered on it.
-fn distance_ticks(canvas: Canvas, frame: Frame) -> List<(Int, Text)> {
-  found = labels.on_row(canvas, frame.bottom() + 9 * frame.dot, 0, canvas.width, frame.dot, ink)
-  columns = List
-    .filled_by(frame.columns, column => column)
-    .filter(column => canvas.get(frame.left + column, frame.bottom()) == ink)
-  expect found.size == columns.size
-  List.filled_by(columns.size, i => {
-    expect (found[i].left + found[i].right) / 2 == frame.left + columns[i]
-    (columns[i], found[i].text)
-  })
-}
-
-// Each tick in a column of the picture, as its row in the section and the label that's level with
-// it.
-fn side_ticks(canvas: Canvas, frame: Frame, column: Int, from: Int, to: Int) -> List<(Int, Text)> {
-  List
-    .filled_by(frame.rows, row => row)
-    .filter(row => canvas.get(column, frame.top + row) == ink)
-    .map(row => {
-      found = labels.on_row(canvas, frame.top + row, from, to, frame.dot, ink)
-      (row, found.map(label => label.text).join("|"))
-    })
-}
-
-fn height_ticks(canvas: Canvas, frame: Frame) -> List<(Int, Text)> {
-  side_ticks(canvas, frame, frame.left - 3 * frame.dot, 0, frame.left - 8 * frame.dot)
-}
-
-fn legend_ticks(canvas: Canvas, frame: Frame) -> List<(Int, Text)> {
-  side_ticks(canvas, frame, frame.right() + 15 * frame.dot, frame.right(), canvas.width)
-}
-
-fn number(text: Str) -> F64 { text.to_float() else panic("{text} isn't a number") }
-
 test "what the labels of a whole picture say" {
   site = Site(Profile([2000, 0, 0], 6000), 3050, 433.92, 3)
   canvas = draw(site, metre_view, 480, 200)
@@ -143,6 +138,12 @@ test "what the labels of a whole picture say" {
   expect legend_ticks(canvas, small_frame).map(tick => tick.1).join(" ")
     == "80 70 60 50 40 30 20 10 0 -10 -20"
 }
+
+// The axes.
+
+expect round_values(0, 12_000, 8) == [0, 2000, 4000, 6000, 8000, 10_000, 12_000]
+expect round_values(-130, 95, 5) == [-100, -50, 0, 50]
+expect round_values(0, 1, 8) == [0, 1]
 
 fn expect_true_distances(length: Int, width: Side, height: Side) {
   var (canvas, frame) = blank(width, height)
@@ -191,6 +192,40 @@ test "heights at the ends of the range" {
   expect_true_heights(view_above(ground, top) else panic("there's air"), width, height)
 }
 
+// The mast and the receivers.
+
+test "an antenna that's above the top isn't drawn" {
+  site = Site(Profile([2000, 0], 1000), 8100, 900.0, 2)
+  canvas = draw(site, metre_view, 480, 200)
+  expect canvas.get(57, 20) == mast_ink
+  for row in 0..200 { expect canvas.get(56, row) != mast_ink }
+}
+
+test "each receiver is marked under the section, and nothing else is covered" {
+  (width, height) = each((480, 200), (960, 480), (1440, 720))
+  site = Site(Profile([2000, 0, 0], 6000), 3050, 433.92, 0)
+  view = View { bottom: -1, top: 10_000 }  // The label of 0 m is as low as one can be.
+  receivers = [1, 3000, 4000, 12_000].map(distance => Receiver { distance, height: 0 })
+  plain = draw(site, view, width, height)
+  canvas = draw(site, view, width, height, Budget {}, receivers)
+  frame = frame_of(width, height)
+  var feet = List<Int>()
+  for column in 0..width {
+    for row in 0..height {
+      if canvas.get(column, row) == plain.get(column, row) { continue }
+      expect row >= frame.bottom() and plain.get(column, row) == Pixel.of(paper)
+      if row == frame.bottom() + 5 * frame.dot - 1 { feet.push(column - frame.left) }
+    }
+  }
+
+  size = feet.size / 4
+  expect size >= 5
+  expect feet.chunks(size).map(foot => foot[size / 2])
+    == [0, frame.columns / 4, frame.columns / 3, frame.columns - 1]
+}
+
+// The legend.
+
 // This is what a planner does with the picture. The pixel's middle is 9,002 m out and 10 m up, and
 // so is 9,002 m from the antenna, where a watt gives 55.7 dBµV/m. The ridge is 140 m above that
 // path, so v is 4.2 and the loss is 25.3 dB.
@@ -216,10 +251,6 @@ fn difference(a: Pixel, b: Pixel) -> Int {
   (Int(a.red) - b.red).abs() + (Int(a.green) - b.green).abs() + (Int(a.blue) - b.blue).abs()
 }
 
-fn captions(canvas: Canvas, row: Int, dot: Int = 1) -> List<Text> {
-  labels.on_row(canvas, row * dot, 0, canvas.width, dot, ink).map(label => label.text)
-}
-
 // At one watt the legend runs from 80 down to -20, over 162 rows.
 test "the power moves the legend's numbers and is in the caption, but changes no color" {
   (power, caption, first_row, numbers) = each(
@@ -241,20 +272,6 @@ test "the power moves the legend's numbers and is in the caption, but changes no
   }
 }
 
-test "captions that don't fit on one line take two" {
-  site = Site(Profile([0, 0], 1000), 999_999, 2_999_999.999999, 100)
-  dot = each(1, 2, 3)
-  var (canvas, frame) = blank(480 * dot, 240 * dot)
-  frame.draw_titles(edit canvas, site, Budget { power: -9999, need: -19_999 })
-  expect captions(canvas, 5, dot) == ["2999999.999999 MHz, mast 9999.99 m, depth 100"]
-  expect captions(canvas, 15, dot) == ["dBµV/m at -99.99 dBW EIRP, need -199.99"]
-
-  // At one watt and with no need, they always fit.
-  (canvas, frame) = blank(480 * dot, 240 * dot)
-  frame.draw_titles(edit canvas, site, Budget {})
-  expect captions(canvas, 9, dot).size == 2
-}
-
 // At 10 dBW the legend runs from 90 down to -10 over 162 rows, so 40 is after the 81st.
 test "the legend is grey below the need, which the caption gives" {
   site = Site(Profile([2000, 9000, 0], 6000), 2000, 900.0, 2)
@@ -267,27 +284,20 @@ test "the legend is grey below the need, which the caption gives" {
   }
 }
 
-test "each receiver is marked under the section, and nothing else is covered" {
-  (width, height) = each((480, 200), (960, 480), (1440, 720))
-  site = Site(Profile([2000, 0, 0], 6000), 3050, 433.92, 0)
-  view = View { bottom: -1, top: 10_000 }  // The label of 0 m is as low as one can be.
-  receivers = [1, 3000, 4000, 12_000].map(distance => Receiver { distance, height: 0 })
-  plain = draw(site, view, width, height)
-  canvas = draw(site, view, width, height, Budget {}, receivers)
-  frame = frame_of(width, height)
-  var feet = List<Int>()
-  for column in 0..width {
-    for row in 0..height {
-      if canvas.get(column, row) == plain.get(column, row) { continue }
-      expect row >= frame.bottom() and plain.get(column, row) == Pixel.of(paper)
-      if row == frame.bottom() + 5 * frame.dot - 1 { feet.push(column - frame.left) }
-    }
-  }
+// The caption.
 
-  size = feet.size / 4
-  expect size >= 5
-  expect feet.chunks(size).map(foot => foot[size / 2])
-    == [0, frame.columns / 4, frame.columns / 3, frame.columns - 1]
+test "captions that don't fit on one line take two" {
+  site = Site(Profile([0, 0], 1000), 999_999, 2_999_999.999999, 100)
+  dot = each(1, 2, 3)
+  var (canvas, frame) = blank(480 * dot, 240 * dot)
+  frame.draw_titles(edit canvas, site, Budget { power: -9999, need: -19_999 })
+  expect captions(canvas, 5, dot) == ["2999999.999999 MHz, mast 9999.99 m, depth 100"]
+  expect captions(canvas, 15, dot) == ["dBµV/m at -99.99 dBW EIRP, need -199.99"]
+
+  // At one watt and with no need, they always fit.
+  (canvas, frame) = blank(480 * dot, 240 * dot)
+  frame.draw_titles(edit canvas, site, Budget {})
+  expect captions(canvas, 9, dot).size == 2
 }
 
 test "the caption gives K, and the axes, the legend and the hills stay put" {

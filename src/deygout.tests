@@ -15,6 +15,13 @@ fn edges_to(site: Site, receiver: Point) -> List<(Int, Int, Int)> {
     .map(edge => (Int(edge.point.x), edge.level, edge.loss))
 }
 
+// At the profile's far end, this many centimetres above sea level.
+fn far_reading(site: Site, y: geometry.Y) -> Reading {
+  site.reading(Point { x: site.profile.last_x(), y })
+}
+
+// The method and its depth.
+
 // By hand, the main edge has h = 140 m and v = 3.960. Seen from it, the first ridge has h = 14 m
 // and v = 0.572, and the last has h = 24 m and v = 0.980.
 test "three ridges, worked by hand" {
@@ -42,10 +49,16 @@ test "a clear path has no loss, and a point in a ridge has no reading" {
   expect three_ridges(2).reading(Point { x: 500_000, y: 15_000 }) is :air(_)
 }
 
-// At the profile's far end, this many centimetres above sea level.
-fn far_reading(site: Site, y: geometry.Y) -> Reading {
-  site.reading(Point { x: site.profile.last_x(), y })
+// Their parameters differ by a part in 10^16, and the frequency puts them where a loss rounds up.
+test "of two edges that nearly tie, the one that blocks more doesn't cost less" {
+  site = Site(Profile([0, 0], 10_000), 0, each(739.639776368784, 781.610080674489), 1)
+  ray = Ray { from: site.antenna, to: Point { x: 1_000_000, y: 0 } }
+  (more, less) = (Point { x: 101_971, y: 99_899 }, Point { x: 400_100, y: 161_734 })
+  expect fresnel.blockage(ray, more).exceeds(fresnel.blockage(ray, less))
+  expect site.edge_loss(ray, more) >= site.edge_loss(ray, less)
 }
+
+// Which side paths are clear.
 
 test "a plain under a clear path is charged once" {
   plain = Profile(List.filled(91, Height(0)), 100)
@@ -114,6 +127,44 @@ test "a blocked path loses the same however finely its slopes are sampled" (
   }
 }
 
+// The corners are in whole metres, and the slopes between them are rounded as the parser reads
+// them.
+test "a further edge is above its side path even before anything is rounded" {
+  var rng = random.new(each(0..20))
+  (steps, k_factor) = (each(7, 40, 300), each(none, some(133), some(10_000)))
+  corners = List.filled_by(6, _ => rng.below(60))
+  surveyed = List.filled_by(5 * steps + 1, i => {
+    (near, far) = (corners[i / steps], corners[i.ceil_div(steps)])
+    F64(near) + F64((far - near) * (i % steps)) / F64(steps)
+  })
+
+  var parser = terrain.Parser.new()
+  for height in surveyed { parser.add("{height}") }
+  flat = Profile(parser.finish(), 1 + rng.below(30))
+  profile = if k_factor is some(k) { curved(flat, k) } else { flat }
+  site = Site(profile, 1000 * rng.below(2), 150.0, 3)
+
+  // In metres, how much higher each sample really is than the method takes it to be.
+  errors = List.filled_by(surveyed.size, i => {
+    drop = k_factor.map(k => F64(i * profile.spacing).powi(2) / (2.0 * F64(k) * 63_710.0)) else 0.0
+    surveyed[i] - drop - metres(site.ridges.samples[i].y)
+  })
+
+  for _ in 0..50 {
+    ground = profile.sample(rng.below(surveyed.size))
+    for edge in site.edges_to(Point { x: ground.x, y: ground.y + 150 * rng.below(2) }) {
+      if edge.level == 1 { continue }
+      points = [edge.ray.from, edge.point, edge.ray.to]
+      [from, crest, to] = points.map(point => metres(point.y) + errors[point.x / profile.stride])
+        else panic("there are three")
+      (d1, d2) = (F64(edge.point.x - edge.ray.from.x), F64(edge.ray.to.x - edge.point.x))
+      expect crest - (from * d2 + to * d1) / (d1 + d2) > 1e-10
+    }
+  }
+}
+
+// The earth's curve.
+
 // The crest is 20 m under the line of sight on a flat earth. It's lowered by 36.88 m and the line
 // there by 73.76 m, so h = 16.88 m and v = 0.939.
 test "the curve lifts a ridge into a long path, worked by hand" {
@@ -129,6 +180,8 @@ test "the curve doesn't move the ground, even at the lowest and farthest point" 
   expect far_reading(site, each(-1_000_000, 3_000_000)) == :air(0)
 }
 
+// The field strength.
+
 test "one watt gives 74.77 dBµV/m at a kilometre, less the loss" {
   site = three_ridges(2)
   expect site.field_strength(Point { x: 100_000, y: 1000 }, 0).is_near(74.7712, 0.0001)
@@ -143,14 +196,7 @@ test "within a wavelength of the antenna, the field is that at one wavelength" {
   expect site.field_strength(Point { x: 200_000, y: 0 }, 0).is_near(88.7506, 0.0001)
 }
 
-// Their parameters differ by a part in 10^16, and the frequency puts them where a loss rounds up.
-test "of two edges that nearly tie, the one that blocks more doesn't cost less" {
-  site = Site(Profile([0, 0], 10_000), 0, each(739.639776368784, 781.610080674489), 1)
-  ray = Ray { from: site.antenna, to: Point { x: 1_000_000, y: 0 } }
-  (more, less) = (Point { x: 101_971, y: 99_899 }, Point { x: 400_100, y: 161_734 })
-  expect fresnel.blockage(ray, more).exceeds(fresnel.blockage(ray, less))
-  expect site.edge_loss(ray, more) >= site.edge_loss(ray, less)
-}
+// A plain model, which shares nothing with the code.
 
 // The method as a textbook gives it, in metres and decibels. Points are (distance, height).
 fn model_loss(
@@ -210,41 +256,5 @@ test "the loss matches the textbook's method, over rough hills on a flat or a ro
     receiver = model_point(F64(x * spacing) / F64(site.profile.stride), y, k_factor)
     expected = model_loss(ground, antenna, receiver, 299.792458 / frequency, depth)
     expect (F64(loss) / 100.0 - expected).abs() < 1e-6
-  }
-}
-
-// The corners are in whole metres, and the slopes between them are rounded as the parser reads
-// them.
-test "a further edge is above its side path even before anything is rounded" {
-  var rng = random.new(each(0..20))
-  (steps, k_factor) = (each(7, 40, 300), each(none, some(133), some(10_000)))
-  corners = List.filled_by(6, _ => rng.below(60))
-  surveyed = List.filled_by(5 * steps + 1, i => {
-    (near, far) = (corners[i / steps], corners[i.ceil_div(steps)])
-    F64(near) + F64((far - near) * (i % steps)) / F64(steps)
-  })
-
-  var parser = terrain.Parser.new()
-  for height in surveyed { parser.add("{height}") }
-  flat = Profile(parser.finish(), 1 + rng.below(30))
-  profile = if k_factor is some(k) { curved(flat, k) } else { flat }
-  site = Site(profile, 1000 * rng.below(2), 150.0, 3)
-
-  // In metres, how much higher each sample really is than the method takes it to be.
-  errors = List.filled_by(surveyed.size, i => {
-    drop = k_factor.map(k => F64(i * profile.spacing).powi(2) / (2.0 * F64(k) * 63_710.0)) else 0.0
-    surveyed[i] - drop - metres(site.ridges.samples[i].y)
-  })
-
-  for _ in 0..50 {
-    ground = profile.sample(rng.below(surveyed.size))
-    for edge in site.edges_to(Point { x: ground.x, y: ground.y + 150 * rng.below(2) }) {
-      if edge.level == 1 { continue }
-      points = [edge.ray.from, edge.point, edge.ray.to]
-      [from, crest, to] = points.map(point => metres(point.y) + errors[point.x / profile.stride])
-        else panic("there are three")
-      (d1, d2) = (F64(edge.point.x - edge.ray.from.x), F64(edge.ray.to.x - edge.point.x))
-      expect crest - (from * d2 + to * d1) / (d1 + d2) > 1e-10
-    }
   }
 }
