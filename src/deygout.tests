@@ -1,5 +1,6 @@
 import random
 import ./helpers { curved }
+import ./parser { Parser }
 import ./terrain { Height }
 
 // Three ridges on a 10 km plain, with a wavelength of one metre.
@@ -138,7 +139,7 @@ test "a further edge is above its side path even before anything is rounded" {
     F64(near) + F64((far - near) * (i % steps)) / F64(steps)
   })
 
-  var parser = terrain.Parser.new()
+  var parser = Parser.new()
   for height in surveyed { parser.add("{height}") }
   flat = Profile(parser.finish(), 1 + rng.below(30))
   profile = if k_factor is some(k) { curved(flat, k) } else { flat }

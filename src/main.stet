@@ -9,6 +9,7 @@ import ./chart
 import ./deygout { Depth, Megahertz, Site }
 import ./geometry { centimetres }
 import ./link { Budget, Receiver, hundredths }
+import ./parser { Parser, ProfileError }
 import ./report
 import ./section { View }
 import ./terrain { KFactor, Profile, Spacing }
@@ -70,12 +71,12 @@ fn write_failure(what: Str, error: io.Error) -> Failure {
 
 fn read_profile(path: Path?, spacing: Spacing) -> Profile {
   heights = {
-    var parser = terrain.Parser.new()
+    var parser = Parser.new()
     io.reader_or_stdin(path).each_line(line => parser.add(line))
     parser.finish()
   } catch e {
     fail Failure.refused(match e {
-      terrain.ProfileError(problem) => problem.message()
+      ProfileError(problem) => problem.message()
       io.Error(error) => "{error}"
     })
   }
