@@ -1,15 +1,15 @@
-// The terrain profile: telling ground from air, and allowing for the earth's curve.
+// The terrain profile, and telling ground from air.
+part curve
+
 import ./geometry { Point, Ray, X, Y, max_x }
 
 // In centimetres. This covers the earth, and refuses the -32768 that marks a gap in elevation data.
-pub type Height = Int where -1_000_000 <= it <= 1_000_000
+const lowest_ground = -1_000_000
+const highest_ground = 1_000_000
+
+pub type Height = Int where lowest_ground <= it <= highest_ground
 pub type Spacing = Int where 1 <= it <= 1_000_000  // metres
 
-// The earth's effective radius, in hundredths of its real one.
-pub type KFactor = Int where 10 <= it <= 10_000
-
-const earth_radius = 6_371_000  // metres
-const max_drop = 1_000_000      // centimetres
 pub const max_samples = max_x + 1
 
 pub type Heights = List<Height> where 2 <= it.size <= max_samples
@@ -32,40 +32,6 @@ pub fn Profile.new(take heights: Heights, spacing: Spacing) -> Profile {
 
   stride = max_x / (heights.size - 1)
   Profile { heights, spacing, stride, k_factor: none }
-}
-
-// The same ground on a round earth. Returns none if its last sample would be lowered too far.
-pub fn Profile.curved(take self, k_factor: KFactor) -> Profile? {
-  claim (result is none) == (exact_drop(@length_in_metres(), 1, k_factor) > 1_000_000)
-  claim if result is some(round) {
-    (round.heights, round.spacing, round.stride) == (@heights, @spacing, @stride)
-      and round.k_factor == k_factor
-  }
-
-  proof drop_ignores_the_unit(@length_in_metres(), @stride, k_factor)
-  if drop_at(@last_x(), @spacing, @stride, k_factor) > max_drop { return none }
-  Profile { ..self, k_factor }
-}
-
-// x² / 2KR in centimetres, with a half rounded up. A tick needn't be a whole number of metres, so
-// the stride goes into the divisor, and nothing is rounded until the end.
-fn drop_at(x: X, spacing: Spacing, stride: Stride, k_factor: KFactor) -> i128 {
-  claim result == exact_drop(x * spacing, stride, k_factor)
-
-  distance = i128(x) * spacing
-  divisor = i128(stride) * stride * k_factor * (2 * earth_radius)
-  (2 * 100 * 100 * distance * distance + divisor) / (2 * divisor)
-}
-
-// Where a point counts as being when edges are worked out. Nothing else allows for the curve.
-pub fn Profile.lowered(self, point: Point) -> Point {
-  proved require point.x <= @last_x(), point.y >= -1_000_000
-
-  claim result.x == point.x and result.y == point.y - @drop(point.x)
-
-  k_factor = @k_factor else return point
-  proof drop_grows(point.x * @spacing, @last_x() * @spacing, @stride, k_factor)
-  Point { x: point.x, y: point.y - Int(drop_at(point.x, @spacing, @stride, k_factor)) }
 }
 
 pub fn Profile.sample(self, index: Int) -> Point {
@@ -119,55 +85,5 @@ pub fn Profile.ground_at(self, x: X) -> Height {
 pub proof fn air_is_within_range(profile: Profile, point: Point) {
   require point.x <= profile.last_x(), not profile.is_below_ground(point)
 
-  claim point.y >= -1_000_000
-}
-
-// How far the curve lowers what's at a tick, in centimetres.
-pub spec fn Profile.drop(self, x: Int) -> Int {
-  k = @k_factor else return 0
-  exact_drop(x * @spacing, @stride, k)
-}
-
-// The rule as NOTES.md gives it, at `distance / parts` metres and with K in hundredths.
-spec fn exact_drop(distance: Int, parts: Stride, k: KFactor) -> Int {
-  (above, below) = (100 * distance * distance, 2 * k * 63_710 * parts * parts)
-  above / below + if 2 * (above % below) >= below { 1 } else { 0 }
-}
-
-proof fn drop_grows(near: Int, far: Int, parts: Stride, k: KFactor) {
-  require 0 <= near <= far
-
-  claim 0 <= exact_drop(near, parts, k) <= exact_drop(far, parts, k)
-}
-
-proof fn drop_ignores_the_unit(metres: Int, parts: Stride, k: KFactor) {
-  claim exact_drop(metres * parts, parts, k) == exact_drop(metres, 1, k)
-}
-
-// But for rounding, what's on the way to a point drops less than the line to that point does.
-pub proof fn curve_bulges_upward(profile: Profile, near: Int, far: Int) {
-  require 0 <= near <= far
-
-  claim (profile.drop(near) - 1) * far <= profile.drop(far) * near
-
-  if profile.k_factor is some(k) {
-    parabola_is_under_chord(
-      near,
-      far,
-      profile.drop(near),
-      profile.drop(far),
-      10 * profile.spacing * profile.spacing,
-      6371 * k * profile.stride * profile.stride,
-    )
-  }
-}
-
-proof fn parabola_is_under_chord(near: Int, far: Int, a: Int, b: Int, scale: Int, unit: Int) {
-  require 0 <= near <= far, scale > 0, unit > 0
-  require (2 * a - 1) * unit <= scale * near * near, scale * far * far < (2 * b + 1) * unit
-
-  claim (a - 1) * far <= b * near
-
-  prove (2 * a - 1) * unit * far <= scale * near * near * far
-  prove scale * far * far * near <= (2 * b + 1) * unit * near
+  claim point.y >= lowest_ground
 }
