@@ -5,6 +5,7 @@ import ./canvas { Canvas, Pixel, Side }
 import ./deygout { Site }
 import ./font
 import ./geometry { metres }
+import ./hundredths
 import ./link { Budget, Receiver }
 import ./section { Scale, Section, View }
 
@@ -113,15 +114,15 @@ fn Frame.draw_mast(self, edit canvas: Canvas, site: Site, view: View) {
 }
 
 fn legend_title(budget: Budget) -> Text {
-  power = if budget.power == 0 { "1 W" } else { "{F64(budget.power) / 100.0} dBW" }
+  power = if budget.power == 0 { "1 W" } else { "{hundredths.to_float(budget.power)} dBW" }
   title = "dBµV/m at {power} EIRP"
   need = budget.need else return title
-  "{title}, need {F64(need) / 100.0}"
+  "{title}, need {hundredths.to_float(need)}"
 }
 
 fn Frame.draw_titles(self, edit canvas: Canvas, site: Site, budget: Budget) {
   mast = metres(site.antenna.y - site.profile.heights[0])
-  curve = if site.profile.k_factor is some(k) { ", k {F64(k) / 100.0}" } else { "" }
+  curve = if site.profile.k_factor is some(k) { ", k {hundredths.to_float(k)}" } else { "" }
   settings = "{site.frequency.round_to(6)} MHz, mast {mast} m, depth {site.depth}{curve}"
   unit = legend_title(budget)
   unit_left = canvas.width - (font.width(unit) + 10) * @dot

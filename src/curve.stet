@@ -4,13 +4,13 @@
 part of terrain
 
 // The earth's effective radius, in hundredths of its real one.
-pub type KFactor = Int where 10 <= it <= 10_000
+pub type KHundredths = Int where 10 <= it <= 10_000
 
 const earth_radius = 6_371_000  // metres
 const max_drop = 1_000_000      // centimetres
 
 // The same ground on a round earth. Returns none if its last sample would be lowered too far.
-pub fn Profile.curved(take self, k_factor: KFactor) -> Profile? {
+pub fn Profile.curved(take self, k_factor: KHundredths) -> Profile? {
   claim (result is none) == (exact_drop(@length_in_metres(), 1, k_factor) > stated_max_drop)
   claim if result is some(round) {
     (round.heights, round.spacing, round.stride) == (@heights, @spacing, @stride)
@@ -24,7 +24,7 @@ pub fn Profile.curved(take self, k_factor: KFactor) -> Profile? {
 
 // x² / 2KR in centimetres, with a half rounded up. A tick needn't be a whole number of metres, so
 // the stride goes into the divisor, and nothing is rounded until the end.
-fn drop_at(x: X, spacing: Spacing, stride: Stride, k_factor: KFactor) -> i128 {
+fn drop_at(x: X, spacing: Spacing, stride: Stride, k_factor: KHundredths) -> i128 {
   claim result == exact_drop(x * spacing, stride, k_factor)
 
   distance = i128(x) * spacing
@@ -58,23 +58,23 @@ pub spec fn Profile.drop(self, x: Int) -> Int {
 }
 
 // In centimetres, at `distance / parts` metres, with a half rounded up.
-spec fn exact_drop(distance: Int, parts: Stride, k: KFactor) -> Int {
+spec fn exact_drop(distance: Int, parts: Stride, k: KHundredths) -> Int {
   (above, below) = (100 * distance * distance, drop_divisor(parts, k))
   above / below + if 2 * (above % below) >= below { 1 } else { 0 }
 }
 
 // 2KR in metres, times the square of `parts`.
-spec fn drop_divisor(parts: Stride, k: KFactor) -> Int {
+spec fn drop_divisor(parts: Stride, k: KHundredths) -> Int {
   2 * k * (stated_radius / 100) * parts * parts  // K is in hundredths, and this division is exact.
 }
 
-proof fn drop_grows(near: Int, far: Int, parts: Stride, k: KFactor) {
+proof fn drop_grows(near: Int, far: Int, parts: Stride, k: KHundredths) {
   require 0 <= near <= far
 
   claim 0 <= exact_drop(near, parts, k) <= exact_drop(far, parts, k)
 }
 
-proof fn drop_ignores_the_unit(metres: Int, parts: Stride, k: KFactor) {
+proof fn drop_ignores_the_unit(metres: Int, parts: Stride, k: KHundredths) {
   claim exact_drop(metres * parts, parts, k) == exact_drop(metres, 1, k)
 
   common_factor_cancels(100 * metres * metres, drop_divisor(1, k), parts * parts)

@@ -1,13 +1,13 @@
 import ./geometry { Point, X }
 import ./helpers { curved }
-import ./terrain { Height, KFactor, Profile, Spacing }
+import ./terrain { Height, KHundredths, Profile, Spacing }
 
 fn level_ground(samples: Size, spacing: Spacing) -> Profile {
   Profile(List.filled(samples, Height(0)), spacing)
 }
 
 // In centimetres, at each sample.
-fn drops(take flat: Profile, k_factor: KFactor) -> List<Int>? {
+fn drops(take flat: Profile, k_factor: KHundredths) -> List<Int>? {
   profile = try flat.curved(k_factor)
   List.filled_by(profile.heights.size, i => -profile.lowered(profile.sample(i)).y)
 }

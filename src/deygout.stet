@@ -2,6 +2,7 @@
 import math { pi }
 import ./fresnel
 import ./geometry { Point, Ray, metres }
+import ./hundredths
 import ./knife_edge
 import ./ridges { Ridges }
 import ./terrain { Profile }
@@ -260,9 +261,14 @@ fn Site.free_space_distance(self, point: Point) -> F64 {
   max(distance, @wavelength())
 }
 
+// In dBµV/m for one watt.
+pub fn Site.free_space_field(self, point: Point) -> F64 {
+  free_space_field(@free_space_distance(point))
+}
+
 // In dBµV/m for one watt, at a point that has this loss.
 pub fn Site.field_strength(self, point: Point, loss: Int) -> F64 {
-  free_space_field(@free_space_distance(point)) - F64(loss) / 100.0
+  @free_space_field(point) - hundredths.to_float(loss)
 }
 
 // In decibels.

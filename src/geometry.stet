@@ -1,4 +1,5 @@
 // Points of the cross-section. They're whole numbers, so that comparisons between them are exact.
+import ./hundredths
 
 // Distances are counted in ticks from the transmitter. A profile chooses the length of its tick so
 // that it spans most of this range, which lets a receiver stand between two samples.
@@ -20,5 +21,4 @@ pub fn Ray.rise(self, point: Point) -> Int {
   (point.y - @from.y) * (@to.x - @from.x) - (@to.y - @from.y) * (point.x - @from.x)
 }
 
-pub fn centimetres(metres: F64) -> Int? { (metres * 100.0).round().to_int() }
-pub fn metres(centimetres: Int) -> F64 { F64(centimetres) / 100.0 }
+pub fn metres(centimetres: Int) -> F64 { hundredths.to_float(centimetres) }

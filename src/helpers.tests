@@ -1,8 +1,8 @@
 // What the tests of several modules share.
 import ./canvas { Pixel }
-import ./terrain { KFactor, Profile }
+import ./terrain { KHundredths, Profile }
 
-pub fn curved(take flat: Profile, k_factor: KFactor) -> Profile {
+pub fn curved(take flat: Profile, k_factor: KHundredths) -> Profile {
   flat.curved(k_factor) else panic("the profile is short enough for this K")
 }
 

@@ -3,12 +3,9 @@
 // Losses and fields are in hundredths of a decibel. Each term is rounded before it's added, so the
 // figures in a report add up exactly.
 import ./deygout { Edge, Mast, Site }
-import ./geometry { Point, Y, centimetres, metres }
+import ./geometry { Point, Y, metres }
+import ./hundredths
 import ./terrain { Profile }
-
-pub fn hundredths(number: F64) -> Int {
-  (number * 100.0).round().to_int() else panic("the options' ranges keep every figure finite")
-}
 
 pub type Power = Int where -10_000 <= it <= 10_000  // hundredths of a dBW
 pub type Need = Int where -20_000 <= it <= 20_000   // hundredths of a dBµV/m
@@ -17,7 +14,7 @@ pub data Budget { power: Power = 0, need: Need? = none }
 
 // The field that's left, given the free-space field of one watt in dBµV/m.
 pub fn Budget.field(self, free_space: F64, diffraction: Int) -> Int {
-  hundredths(free_space) + @power - diffraction
+  hundredths.of(free_space) + @power - diffraction
 }
 
 // Any field will do if no need is given.
@@ -41,7 +38,7 @@ pub Receiver is FromText {
     (before, some(after)) = text.cut(':') else return none
     (distance, height) = (try Distance.of(try before.to_int()), try after.to_float())
     if not (0.0 <= height <= 10_000.0) { return none }
-    Receiver { distance, height: try centimetres(height) }
+    Receiver { distance, height: hundredths.of(height) }
   }
 }
 
@@ -74,14 +71,14 @@ pub fn Link.to(site: Site, budget: Budget, point: Point) -> Link {
 
   edges = site.edges_to(point)
   diffraction = edges.sum(edge => edge.loss)
-  path_loss = hundredths(site.free_space_loss(point)) + diffraction
-  field = budget.field(site.field_strength(point, 0), diffraction)
+  path_loss = hundredths.of(site.free_space_loss(point)) + diffraction
+  field = budget.field(site.free_space_field(point), diffraction)
   Link { edges, diffraction, path_loss, field }
 }
 
 // The same verdict as a link's, for a point whose loss is already known.
 pub fn is_served(site: Site, budget: Budget, point: Point, diffraction: Int) -> Bool {
-  budget.need is none or budget.accepts(budget.field(site.field_strength(point, 0), diffraction))
+  budget.need is none or budget.accepts(budget.field(site.free_space_field(point), diffraction))
 }
 
 // A report goes by a link, and a pixel by a reading and `is_served`.

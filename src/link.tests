@@ -1,6 +1,6 @@
 import ./deygout { Depth, Megahertz }
 import ./helpers { curved }
-import ./terrain { Height, KFactor, Spacing }
+import ./terrain { Height, KHundredths, Spacing }
 
 fn link_to(site: Site, distance: Distance, height: Mast) -> Link {
   Link.to(site, Budget {}, Receiver { distance, height }.point(site.profile))
@@ -44,7 +44,7 @@ test "any receiver has a link, whose field falls as its path loss grows" (
 
 test "the curve changes a link only by its diffraction" (
   heights: [Height; 5],
-  k_factor: KFactor,
+  k_factor: KHundredths,
   masts: (Mast, Mast),
   frequency: Megahertz,
 ) {

@@ -7,12 +7,13 @@ import system
 import ./canvas { Canvas, Side }
 import ./chart
 import ./deygout { Depth, Megahertz, Site }
-import ./geometry { centimetres }
-import ./link { Budget, Receiver, hundredths }
+import ./geometry
+import ./hundredths
+import ./link { Budget, Receiver }
 import ./parser { Parser, ProfileError }
 import ./report
 import ./section { View }
-import ./terrain { KFactor, Profile, Spacing }
+import ./terrain { KHundredths, Profile, Spacing }
 
 type MastMetres = F64 where 0.0 <= it <= 10_000.0, "must be from 0 to 10000"
 type TopMetres = F64 where -10_000.0 <= it <= 30_000.0, "must be from -10000 to 30000"
@@ -56,7 +57,7 @@ Options is cli.Cli {
 }
 
 fn Options.budget(self) -> Budget {
-  Budget { power: hundredths(@power), need: @need.map(need => link.Need(hundredths(need))) }
+  Budget { power: hundredths.of(@power), need: @need.map(need => link.Need(hundredths.of(need))) }
 }
 
 fn Options.has_report(self) -> Bool { not @at.is_empty() }
@@ -90,12 +91,8 @@ fn allow_for_curve(take flat: Profile, k_factor: KMultiple?) -> Profile {
   }
 
   k = k_factor else return flat
-  flat.curved(KFactor(hundredths(k)))
+  flat.curved(KHundredths(hundredths.of(k)))
     else fail Failure.refused("--k-factor would lower the last sample by more than 10000 m")
-}
-
-fn option_in_centimetres(metres: F64) -> Int {
-  centimetres(metres) else panic("an option's range is checked when it's read")
 }
 
 fn check_receivers(receivers: [Receiver], profile: Profile) {
@@ -105,7 +102,7 @@ fn check_receivers(receivers: [Receiver], profile: Profile) {
 }
 
 fn choose_view(site: Site, top: TopMetres?) -> View {
-  View.of(site, top.map(metres => geometry.Y(option_in_centimetres(metres))))
+  View.of(site, top.map(metres => geometry.Y(hundredths.of(metres))))
     else fail Failure.refused("--top must be above the lowest ground")
 }
 
@@ -159,7 +156,7 @@ spec fn is_as_asked(site: Site, options: Options) -> Bool {
     and site.depth == options.depth
     and site.frequency == options.frequency
     and match options.k_factor {
-      some(k) => site.profile.k_factor is some(used) and used == hundredths(k)
+      some(k) => site.profile.k_factor is some(used) and used == hundredths.of(k)
       none => site.profile.k_factor is none
     }
 }
@@ -178,7 +175,7 @@ fn run(options: Options) {
   flat = read_profile(profile_path, options.spacing)
   profile = allow_for_curve(flat, options.k_factor)
   check_receivers(options.at, profile)
-  site = Site(profile, option_in_centimetres(options.tx_height), options.frequency, options.depth)
+  site = Site(profile, hundredths.of(options.tx_height), options.frequency, options.depth)
   view = choose_view(site, options.top)
   check_out_is_empty_or_picture(out_path)  // Nobody should wait for a picture that can't be saved.
 

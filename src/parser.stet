@@ -1,5 +1,5 @@
 // Reads a profile's heights, and refuses it if one seems to be missing.
-import ./geometry { centimetres }
+import ./hundredths
 import ./terrain { Height, Heights, max_samples }
 
 const no_data = -999_900  // centimetres: some elevation data marks a gap with -9999 m
@@ -66,7 +66,7 @@ spec fn is_no_data(line: [u8]) -> Bool {
   word = line.cut('#').0.trim()
   word.size <= Size.max_items()
     and word.to_float() is some(number)
-    and centimetres(number) == -999_900
+    and hundredths.checked_of(number) == -999_900
 }
 
 spec fn has_height(line: [u8]) -> Bool { line.cut('#').0.trim().size > 0 }
@@ -96,7 +96,7 @@ pub fn Parser.add(edit self, line: [u8]) {
   word = line.cut('#').0.trim()
   if not word.is_empty() {
     number = word.to_float() else fail ProfileError.not_a_height(@line_number)
-    rounded = centimetres(number) else fail ProfileError.out_of_range(@line_number)
+    rounded = hundredths.checked_of(number) else fail ProfileError.out_of_range(@line_number)
     height = Height.of(rounded) else fail ProfileError.out_of_range(@line_number)
     if @first_blank is some(blank) { fail ProfileError.missing(blank, :blank_line) }
     if height == no_data { fail ProfileError.missing(@line_number, :no_data) }

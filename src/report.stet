@@ -1,6 +1,7 @@
 // The link report's text.
 import ./deygout { Edge, Site }
-import ./link { Budget, Link, Receiver, hundredths }
+import ./hundredths
+import ./link { Budget, Link, Receiver }
 import ./masts { Run }
 
 type TwoPlaces = Decimal(2)
@@ -10,7 +11,7 @@ fn two_places(count: Int) -> Text { TwoPlaces.units(count).text() }
 
 fn edge_line(site: Site, edge: Edge) -> Text {
   distance = edge.point.x / site.profile.stride * site.profile.spacing
-  v = two_places(hundredths(site.fresnel_parameter(edge.ray, edge.point)))
+  v = two_places(hundredths.of(site.fresnel_parameter(edge.ray, edge.point)))
   "  edge at {distance} m: level {edge.level}, v {v}, {two_places(edge.loss)} dB\n"
 }
 

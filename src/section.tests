@@ -1,6 +1,7 @@
 import ./canvas { Pixel }
 import ./deygout { Mast }
 import ./helpers { curved, is_green }
+import ./hundredths
 import ./link { Receiver }
 import ./report
 import ./terrain { Heights, Profile }
@@ -84,7 +85,7 @@ test "a pixel turns grey at just the need at which the report says it isn't serv
       receivers = [Receiver { distance: 125 + 250 * column, height }]
       printed = report.text(site, Budget { power }, receivers).cut_text("field ").1?.cut(' ').0
       field = printed?.to_float() else panic("the report has a field")
-      budget = Budget { power, need: link.Need(link.hundredths(field) + excess) }
+      budget = Budget { power, need: link.Need(hundredths.of(field) + excess) }
       verdict = if excess == 0 { "margin 0.00 dB, served" } else { "margin -0.01 dB, not served" }
       expect report.text(site, budget, receivers).contains(verdict)
       color = Section { ..plain, budget }.color(column, row)

@@ -19,7 +19,7 @@ pub type Profile {
   pub readonly heights: Heights,
   pub readonly spacing: Spacing,
   pub readonly stride: Stride,
-  pub readonly k_factor: KFactor?,  // none for a flat earth
+  pub readonly k_factor: KHundredths?,  // none for a flat earth
 }
   // A tick is at most a 500,000th of the length, however few the samples are.
   claim 500_000 <= (@heights.size - 1) * @stride <= max_x
