@@ -1,8 +1,6 @@
-// Deygout's method, and the field strength that it leaves at a point.
-import math { pi }
+// Deygout's method: which edges count at a point, and what they cost.
 import ./fresnel
-import ./geometry { Point, Ray, metres }
-import ./hundredths
+import ./geometry { Point, Ray }
 import ./knife_edge
 import ./ridges { Ridges }
 import ./terrain { Profile }
@@ -41,7 +39,7 @@ pub fn Site.with_mast(self, mast: Mast) -> Site {
   Site { ..self, antenna: Point { x: 0, y: @profile.heights[0] + mast } }
 }
 
-fn Site.wavelength(self) -> F64 { 299.792458 / @frequency }
+pub fn Site.wavelength(self) -> F64 { 299.792458 / @frequency }  // metres
 
 pub fn Site.fresnel_parameter(self, ray: Ray, point: Point) -> F64 {
   require ray.spans(point)
@@ -249,31 +247,6 @@ pub proof fn rounding_never_makes_an_edge(
   claim ground * (d1 + d2) > from * d2 + to * d1
 
   stays_above(edge.ray, edge.point, parts, from, ground, to)
-}
-
-// In dBµV/m, this many metres from an antenna that radiates one watt evenly in all directions.
-pub fn free_space_field(distance: F64) -> F64 { 20.0 * (F64(30).sqrt() * 1e6 / distance).log10() }
-
-// In metres. The free-space formulas don't hold within a wavelength of the antenna, where the field
-// would grow without limit.
-fn Site.free_space_distance(self, point: Point) -> F64 {
-  distance = @profile.metres(point.x - @antenna.x).hypot(metres(point.y - @antenna.y))
-  max(distance, @wavelength())
-}
-
-// In dBµV/m for one watt.
-pub fn Site.free_space_field(self, point: Point) -> F64 {
-  free_space_field(@free_space_distance(point))
-}
-
-// In dBµV/m for one watt, at a point that has this loss.
-pub fn Site.field_strength(self, point: Point, loss: Int) -> F64 {
-  @free_space_field(point) - hundredths.to_float(loss)
-}
-
-// In decibels.
-pub fn Site.free_space_loss(self, point: Point) -> F64 {
-  20.0 * (4.0 * pi * @free_space_distance(point) / @wavelength()).log10()
 }
 
 // The rest of this file is the method as SPEC.md and NOTES.md give it, which the code is proved

@@ -1,4 +1,5 @@
 import random
+import ./geometry { metres }
 import ./helpers { curved }
 import ./parser { Parser }
 import ./terrain { Height }
@@ -179,22 +180,6 @@ test "the curve doesn't move the ground, even at the lowest and farthest point" 
   site = Site(curved(Profile([-1_000_000, -1_000_000], 133_562), 14), 0, 900.0, 2)
   expect far_reading(site, each(-3_000_000, -1_000_001)) == :ground
   expect far_reading(site, each(-1_000_000, 3_000_000)) == :air(0)
-}
-
-// The field strength.
-
-test "one watt gives 74.77 dBµV/m at a kilometre, less the loss" {
-  site = three_ridges(2)
-  expect site.field_strength(Point { x: 100_000, y: 1000 }, 0).is_near(74.7712, 0.0001)
-  expect site.field_strength(Point { x: 60_000, y: 81_000 }, 1250).is_near(62.2712, 0.0001)
-  expect site.field_strength(site.antenna, 0).is_near(134.7712, 0.0001)
-}
-
-test "within a wavelength of the antenna, the field is that at one wavelength" {
-  site = Site(Profile([0, 0], 1000), 0, 2.99792458, 2)  // The wavelength is 100 m.
-  expect site.field_strength(Point { x: each(0, 50_000, 100_000), y: 0 }, 0)
-    .is_near(94.7712, 0.0001)
-  expect site.field_strength(Point { x: 200_000, y: 0 }, 0).is_near(88.7506, 0.0001)
 }
 
 // A plain model, which shares nothing with the code.

@@ -3,6 +3,7 @@
 // Losses and fields are in hundredths of a decibel. Each term is rounded before it's added, so the
 // figures in a report add up exactly.
 import ./deygout { Edge, Mast, Site }
+import ./free_space
 import ./geometry { Point, Y, metres }
 import ./hundredths
 import ./terrain { Profile }
@@ -13,8 +14,8 @@ pub type Need = Int where -20_000 <= it <= 20_000   // hundredths of a dBµV/m
 pub data Budget { power: Power = 0, need: Need? = none }
 
 // The field that's left, given the free-space field of one watt in dBµV/m.
-pub fn Budget.field(self, free_space: F64, diffraction: Int) -> Int {
-  hundredths.of(free_space) + @power - diffraction
+pub fn Budget.field(self, free_field: F64, diffraction: Int) -> Int {
+  hundredths.of(free_field) + @power - diffraction
 }
 
 // Any field will do if no need is given.
@@ -71,14 +72,20 @@ pub fn Link.to(site: Site, budget: Budget, point: Point) -> Link {
 
   edges = site.edges_to(point)
   diffraction = edges.sum(edge => edge.loss)
-  path_loss = hundredths.of(site.free_space_loss(point)) + diffraction
-  field = budget.field(site.free_space_field(point), diffraction)
+  path_loss = hundredths.of(free_space.loss(site, point)) + diffraction
+  field = budget.field(free_space.field(site, point), diffraction)
   Link { edges, diffraction, path_loss, field }
+}
+
+// In dBµV/m for one watt, at a point that has this loss. It isn't rounded, since it chooses a
+// color.
+pub fn field_strength(site: Site, point: Point, diffraction: Int) -> F64 {
+  free_space.field(site, point) - hundredths.to_float(diffraction)
 }
 
 // The same verdict as a link's, for a point whose loss is already known.
 pub fn is_served(site: Site, budget: Budget, point: Point, diffraction: Int) -> Bool {
-  budget.need is none or budget.accepts(budget.field(site.free_space_field(point), diffraction))
+  budget.need is none or budget.accepts(budget.field(free_space.field(site, point), diffraction))
 }
 
 // A report goes by a link, and a pixel by a reading and `is_served`.

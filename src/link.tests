@@ -20,6 +20,20 @@ test "a link behind a ridge, worked by hand" {
   expect (link.diffraction, link.path_loss, link.field) == (2479, 10_198 + 2479, 5477 - 2479)
 }
 
+test "one watt gives 74.77 dBµV/m at a kilometre, less the loss" {
+  site = Site(Profile([0, 0], 10_000), 1000, 299.792458, 2)
+  expect field_strength(site, Point { x: 100_000, y: 1000 }, 0).is_near(74.7712, 0.0001)
+  expect field_strength(site, Point { x: 60_000, y: 81_000 }, 1250).is_near(62.2712, 0.0001)
+  expect field_strength(site, site.antenna, 0).is_near(134.7712, 0.0001)
+}
+
+test "within a wavelength of the antenna, the field is that at one wavelength" {
+  site = Site(Profile([0, 0], 1000), 0, 2.99792458, 2)  // The wavelength is 100 m.
+  expect field_strength(site, Point { x: each(0, 50_000, 100_000), y: 0 }, 0)
+    .is_near(94.7712, 0.0001)
+  expect field_strength(site, Point { x: 200_000, y: 0 }, 0).is_near(88.7506, 0.0001)
+}
+
 // The wavelength is 100 m, and 20 log10(4π) is 21.98.
 test "within a wavelength of the antenna, the loss is that at one wavelength" {
   link = link_to(Site(Profile([0, 0], 1000), 0, 2.99792458, 2), each(1, 50, 100), 0)

@@ -1,7 +1,8 @@
 // The vertical cross-section: which point each pixel stands for, and what color it has.
 import shading { Rgb }
 import ./canvas { Side }
-import ./deygout { Site, free_space_field }
+import ./deygout { Site }
+import ./free_space
 import ./geometry { Point, Y }
 import ./link { Budget }
 import ./palette
@@ -39,7 +40,7 @@ pub data Scale { weakest: Int, strongest: Int }
 // The scale depends only on the profile's length, so that pictures for different masts and
 // frequencies can be compared. It ends about 30 dB above the free-space field at the far end.
 pub fn Scale.of(site: Site) -> Scale {
-  far_field = free_space_field(F64(site.profile.length_in_metres()))
+  far_field = free_space.field_at_distance(F64(site.profile.length_in_metres()))
   tens = (far_field / 10.0).round().to_int() else panic("a profile's length is finite and positive")
   Scale { weakest: 10 * tens - 70, strongest: 10 * tens + 30 }
 }
@@ -109,7 +110,7 @@ pub fn Section.color(self, column: Int, row: Int) -> Rgb {
       and identical(
         result,
         @scale.color(
-          @site.field_strength(middle, loss),
+          link.field_strength(@site, middle, loss),
           link.is_served(@site, @budget, middle, loss),
         ),
       )
@@ -118,7 +119,9 @@ pub fn Section.color(self, column: Int, row: Int) -> Rgb {
   point = @point(column, row)
   match @site.reading(point) {
     :ground => palette.terrain(@burial(point), @steepness(column))
-    :air(loss) =>
-      @scale.color(@site.field_strength(point, loss), link.is_served(@site, @budget, point, loss))
+    :air(loss) => @scale.color(
+      link.field_strength(@site, point, loss),
+      link.is_served(@site, @budget, point, loss),
+    )
   }
 }
