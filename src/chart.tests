@@ -104,7 +104,7 @@ test "any site can be labeled" (
   small_frame.draw_distances(edit canvas, site.profile.length_in_metres())
   small_frame.draw_legend(edit canvas, Scale.of(site), budget)
   small_frame.draw_mast(edit canvas, site, view)
-  small_frame.draw_titles(edit canvas, site, budget)
+  small_frame.draw_caption(edit canvas, site, budget)
 }
 
 // The antenna is 30 m up on the first sample.
@@ -290,13 +290,13 @@ test "captions that don't fit on one line take two" {
   site = Site(Profile([0, 0], 1000), 999_999, 2_999_999.999999, 100)
   dot = each(1, 2, 3)
   var (canvas, frame) = blank(480 * dot, 240 * dot)
-  frame.draw_titles(edit canvas, site, Budget { power: -9999, need: -19_999 })
+  frame.draw_caption(edit canvas, site, Budget { power: -9999, need: -19_999 })
   expect captions(canvas, 5, dot) == ["2999999.999999 MHz, mast 9999.99 m, depth 100"]
   expect captions(canvas, 15, dot) == ["dBµV/m at -99.99 dBW EIRP, need -199.99"]
 
   // At one watt and with no need, they always fit.
   (canvas, frame) = blank(480 * dot, 240 * dot)
-  frame.draw_titles(edit canvas, site, Budget {})
+  frame.draw_caption(edit canvas, site, Budget {})
   expect captions(canvas, 9, dot).size == 2
 }
 
@@ -318,7 +318,7 @@ test "the caption gives K, and the axes, the legend and the hills stay put" {
 test "the longest caption with K fits the smallest picture" {
   site = Site(curved(Profile([0, 0], 1000), 9999), 999_999, 2_999_999.999999, 100)
   var (canvas, frame) = blank(480, 200)
-  frame.draw_titles(edit canvas, site, Budget {})
+  frame.draw_caption(edit canvas, site, Budget {})
   expect captions(canvas, 5) == ["2999999.999999 MHz, mast 9999.99 m, depth 100, k 99.99"]
   expect captions(canvas, 15) == ["dBµV/m at 1 W EIRP"]
 }

@@ -19,6 +19,7 @@ pub type Megahertz = F64 where 0.003 <= it <= 3_000_000.0, "must be from 0.003 t
 // the ground.
 pub type Site {
   pub readonly profile: Frozen<Profile>,
+  pub readonly mast: Mast,
   pub readonly antenna: Point,
   pub readonly frequency: Megahertz,
   pub readonly depth: Depth,
@@ -26,7 +27,7 @@ pub type Site {
 }
   claim @ridges.are_samples_of(@profile)
   claim identical(@ridges.value, Ridges(@profile))
-  claim @antenna.x == 0 and @antenna.y >= @profile.heights[0]
+  claim @antenna.x == 0 and @antenna.y == @profile.heights[0] + @mast
 
 pub fn Site.new(take profile: Profile, mast: Mast, frequency: Megahertz, depth: Depth) -> Site {
   claim result.profile == profile and result.antenna.y == profile.heights[0] + mast
@@ -34,13 +35,13 @@ pub fn Site.new(take profile: Profile, mast: Mast, frequency: Megahertz, depth: 
 
   antenna = Point { x: 0, y: profile.heights[0] + mast }
   ridges = Frozen.of(Ridges(profile))
-  Site { profile: Frozen.of(profile), antenna, frequency, depth, ridges }
+  Site { profile: Frozen.of(profile), mast, antenna, frequency, depth, ridges }
 }
 
 pub fn Site.with_mast(self, mast: Mast) -> Site {
   claim identical(result, Site(@profile, mast, @frequency, @depth))
 
-  Site { ..self, antenna: Point { x: 0, y: @profile.heights[0] + mast } }
+  Site { ..self, mast, antenna: Point { x: 0, y: @profile.heights[0] + mast } }
 }
 
 pub fn Site.wavelength(self) -> F64 { 299.792458 / @frequency }  // metres
