@@ -201,14 +201,16 @@ pub fn draw(
 ) -> Canvas {
   scale = Scale.of(site)
   with_margins = Frame.of(width, height)
-  frame = with_margins else Frame { left: 0, top: 0, columns: width, rows: height, dot: 1 }
-  section = Section { site, view, scale, columns: frame.columns, rows: frame.rows, budget }
+  (columns, rows) = (with_margins?.columns else width, with_margins?.rows else height)
+  section = Section { site, view, scale, columns, rows, budget }
+  frame =
+    with_margins else return Canvas(width, height, (column, row) => section.color(column, row))
+
   var canvas = Canvas(width, height, (column, row) => {
     is_inside = frame.left <= column < frame.right() and frame.top <= row < frame.bottom()
     if is_inside { section.color(column - frame.left, row - frame.top) } else { paper }
   })
 
-  if with_margins is none { return canvas }
   length = section.site.profile.length_in_metres()
   frame.draw_heights(edit canvas, view)
   frame.draw_receivers(edit canvas, receivers, length)
