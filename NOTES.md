@@ -65,6 +65,7 @@ Input and output:
 - White space is spaces, tabs, carriage returns and form feeds. A line of any other, such as a
   no-break space, is refused as not being a height, wherever it is.
 - An option's range is checked before it's rounded, so `--power 100.001` and `-k 0.099` are refused.
+- A half that's typed may round either way, so `--power 1.005` is 1.00 and 99.975 m is 99.98.
 - `--top` has to be above the lowest ground, and at most 30,000 m, even if no picture is drawn.
 - So that the exact comparison fits in 128 bits, a profile has 2 to 1,000,001 heights, each within
   10,000 m of sea level, and the antenna is 0 to 10,000 m above the ground.
